@@ -1,0 +1,64 @@
+// Chooses the frequencies with which the coil plucks a wire.
+
+pub const millihertz_per_hz = 1000
+
+// The pitches that the board can pluck and time, which is the usual range of a wire readout.
+pub const lowest_hz = 400
+pub const highest_hz = 6000
+
+// A wire's pitch, in millihertz.
+pub type Pitch = Int where lowest_hz * millihertz_per_hz <= it <= highest_hz * millihertz_per_hz
+
+pub data Band { low: Pitch, high: Pitch } where low <= high
+
+pub fn Band.has(self, millihertz: Int) -> Bool { @low <= millihertz <= @high }
+
+// The reader guards against overtones up to this multiple of a wire's pitch.
+pub const highest_overtone = 3
+
+// A narrow sweep reaches this far to each side of the last good pitch.
+const narrow_percent = 3
+
+// `steps` is the number of tones that a sweep takes to cross its band.
+pub table Kind | steps: Int {
+  narrow       | 24
+  full         | 120
+}
+
+// Only a note inside `band` is accepted after the sweep.
+pub data Sweep { kind: Kind, band: Band }
+
+pub fn full(range: Band) -> Sweep { Sweep { kind: :full, band: range } }
+
+pub fn narrow(range: Band, last_pitch: Pitch) -> Sweep {
+  require range.has(last_pitch)
+
+  // It includes the last pitch, and never leaves the gauge's range.
+  claim result.kind == :narrow and result.band.has(last_pitch)
+  claim range.has(result.band.low) and range.has(result.band.high)
+
+  margin = last_pitch * narrow_percent / 100
+  low = max(last_pitch - margin, range.low)
+  high = min(last_pitch + margin, range.high)
+  Sweep { kind: :narrow, band: Band { low, high } }
+}
+
+// Returns the tones to play in turn, in millihertz.
+//
+// A slack wire may have only an overtone in the band, and would ring with a clean, wrong note if
+// nothing else were plucked. So the sweep goes on through a half and a third of the band, to wake
+// that wire's fundamental too. It runs downward, so that overtones start to fade first, and it
+// never passes a frequency twice, since a second pluck can cancel the first.
+pub fn Sweep.tones(self) -> List<Int> {
+  step = max((@band.high - @band.low).ceil_div(@kind.steps), 1)
+  var tones = List<Int>(), tone = Int(@band.high)
+  for divisor in 1..=highest_overtone {
+    tone = min(tone, @band.high / divisor)
+    while tone >= @band.low / divisor {
+      tones.push(tone)
+      tone -= step
+    }
+  }
+
+  tones
+}
