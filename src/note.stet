@@ -1,0 +1,111 @@
+// Turns the zero crossings of a ringing wire into a pitch, or says why they can't be trusted.
+import ./sweep { Band, Pitch, highest_overtone, millihertz_per_hz }
+import ./timer { ticks_per_ms, ticks_per_second }
+
+// Crossings are timed for this long. It's a whole number of mains cycles at both 50 and 60 Hz, so
+// hum moves the first and last crossings by nearly the same amount.
+pub const gate_ticks = 100 * ticks_per_ms
+
+// Ticks since the gate opened.
+pub type GateTime = Int where 0 <= it <= gate_ticks
+
+// A rising crossing and the falling one that followed it.
+pub data Pulse { rise: GateTime, fall: GateTime }
+
+// The middle of the pulse, in half ticks. Hum moves a pulse's two edges in opposite directions, so
+// its middle hardly moves.
+fn Pulse.middle(self) -> Int { @rise + @fall }
+
+// It's 100 for perfectly even cycles, and 0 for the most uneven ones that are accepted.
+pub type Quality = Int where 0 <= it <= 100
+
+pub data Note { pitch: Pitch, quality: Quality }
+
+pub table Rejection | description: Str {
+  silent            | "no signal"
+  unsteady          | "inconsistent periods"
+  faded             | "note too short"
+  hum               | "only mains hum"
+  overtone          | "ringing on an overtone"
+  too_low           | "pitch below range"
+  too_high          | "pitch above range"
+  overrun           | "too many crossings"
+}
+
+// Even 50 Hz hum has this many pulses in a gate.
+const min_pulses = 4
+
+// A pulse may be this far from where a steady note would put it, as a percentage of a period.
+const max_wander_percent = 5
+
+// A pattern that repeats every two or three periods may change them by this percentage.
+const max_pattern_percent = 1
+
+// The time from the first pulse to the last, in half ticks.
+fn span(pulses: [Pulse]) -> Int { pulses[pulses.size - 1].middle() - pulses[0].middle() }
+
+// How far a pulse is from its place in an even series, on a scale where one period is the span.
+fn wander(pulses: [Pulse], index: Size) -> Int {
+  ((pulses[index].middle() - pulses[0].middle()) * (pulses.size - 1) - index * span(pulses)).abs()
+}
+
+fn worst_wander(pulses: [Pulse]) -> Int {
+  var worst = 0
+  for index in 0..pulses.size { worst = max(worst, wander(pulses, index)) }
+  worst
+}
+
+// A steady note misses up to a period and a half at each end of the gate, since only whole pulses
+// count.
+fn fills_gate(pulses: [Pulse]) -> Bool {
+  periods = pulses.size - 1
+  span(pulses) * (periods + 4) >= 2 * gate_ticks * periods
+}
+
+// Whether one kind of edge comes early and late in a pattern that repeats every `length` periods.
+// Averaging over the gate shows a pattern that's far weaker than the noise on one edge.
+fn has_pattern(pulses: [Pulse], length: Int, edge: fn(Pulse) -> Int) -> Bool {
+  periods = (pulses.size - 1) / length * length
+  total = edge(pulses[periods]) - edge(pulses[0])
+  for phase in 0..length {
+    var share = 0
+    for index in phase..periods by length { share += edge(pulses[index + 1]) - edge(pulses[index]) }
+    if (share * length - total).abs() * 100 > total * max_pattern_percent { return true }
+  }
+
+  false
+}
+
+// A faint fundamental under a loud overtone shows as a pattern in the overtone's edges. Depending
+// on its phase, it may move only the rising edges or only the falling ones.
+fn is_overtone(pulses: [Pulse]) -> Bool {
+  for length in 2..=highest_overtone {
+    if has_pattern(pulses, length, pulse => pulse.rise) { return true }
+    if has_pattern(pulses, length, pulse => pulse.fall) { return true }
+  }
+
+  false
+}
+
+fn is_mains(millihertz: Int) -> Bool { 45_000 <= millihertz <= 65_000 }
+
+// Measures one gate's pulses, or fails with a Rejection. Uneven pulses are never dropped or
+// repaired, since a guess could miscount the periods.
+pub fn measure(pulses: [Pulse], band: Band) -> Note {
+  if pulses.size < min_pulses { fail Rejection.silent }
+
+  half_ticks = span(pulses)
+  worst = worst_wander(pulses)
+  allowed = half_ticks * max_wander_percent
+  if half_ticks <= 0 or worst * 100 > allowed { fail Rejection.unsteady }
+  if not fills_gate(pulses) { fail Rejection.faded }
+
+  periods = pulses.size - 1
+  pitch = (periods * 2 * ticks_per_second * millihertz_per_hz + half_ticks / 2) / half_ticks
+  if is_mains(pitch) { fail Rejection.hum }
+  if pitch < band.low { fail Rejection.too_low }
+  if is_overtone(pulses) { fail Rejection.overtone }
+  if pitch > band.high { fail Rejection.too_high }
+
+  Note { pitch, quality: (allowed - worst * 100) * 100 / allowed }
+}

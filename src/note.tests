@@ -1,0 +1,93 @@
+const any_pitch = Band { low: 400_000, high: 6_000_000 }
+
+// A gate full of square pulses. A period of 5000 ticks is 800 Hz.
+fn even_pulses(period: Int, first_rise: Int = 500) -> List<Pulse> {
+  var pulses = List<Pulse>()
+  for rise in first_rise..gate_ticks - period / 2 by period {
+    pulses.push(Pulse { rise, fall: rise + period / 2 })
+  }
+
+  pulses
+}
+
+fn Pulse.moved(self, rise_by: Int, fall_by: Int) -> Pulse {
+  Pulse { rise: @rise + rise_by, fall: @fall + fall_by }
+}
+
+type Period = Int where 667 <= it <= 10_000
+
+test "even pulses give their exact pitch" (period: Period, offset: u16) {
+  note = measure(even_pulses(period, offset % period), any_pitch)
+  expect note.quality == 100
+  expect note.pitch == (4.0e9 / F64(period)).round().to_int()
+}
+
+test "a missing pulse is never counted as a long period" (period: Period, position: u16) {
+  var pulses = even_pulses(period)
+  pulses.remove(1 + position % (pulses.size - 2))
+  expect measure(pulses, any_pitch) fails :unsteady
+}
+
+test "a spurious pulse is never counted as a period" (period: Period, position: u16) {
+  var pulses = even_pulses(period)
+  index = position % (pulses.size - 1)
+  spike = pulses[index].fall + period / 4
+  pulses.insert(index + 1, Pulse { rise: spike, fall: spike + 10 })
+  expect measure(pulses, any_pitch) fails :unsteady
+}
+
+fn with_late_pulse(ticks: Int) -> List<Pulse> {
+  var pulses = even_pulses(5000)
+  pulses[40] = pulses[40].moved(ticks, ticks)
+  pulses
+}
+
+test "quality falls to nothing as a pulse wanders by 5% of a period" {
+  expect measure(with_late_pulse(125), any_pitch) == Note { pitch: 800_000, quality: 50 }
+  expect measure(with_late_pulse(250), any_pitch) == Note { pitch: 800_000, quality: 0 }
+  expect measure(with_late_pulse(251), any_pitch) fails :unsteady
+  expect measure(with_late_pulse(-251), any_pitch) fails :unsteady
+}
+
+test "a note that slides is inconsistent, though each period is close to the last" {
+  var pulses = even_pulses(5000)
+  for index, edit pulse in pulses { pulse = pulse.moved(-index * index, -index * index) }
+  expect measure(pulses, any_pitch) fails :unsteady
+}
+
+test "an offset that widens the pulses doesn't change the pitch" {
+  var pulses = even_pulses(5000)
+  for index, edit pulse in pulses { pulse = pulse.moved(-5 * index, 5 * index) }
+  expect measure(pulses, any_pitch) == Note { pitch: 800_000, quality: 100 }
+}
+
+test "a pattern in either edge shows an overtone" {
+  length = each(2, 3)
+  (rise_by, fall_by) = each((100, 0), (0, 100), (-100, 100))
+  var pulses = even_pulses(5000)
+  for index in 0..pulses.size by length { pulses[index] = pulses[index].moved(rise_by, fall_by) }
+  expect measure(pulses, any_pitch) fails :overtone
+}
+
+test "50 and 60 Hz are hum" {
+  expect measure(even_pulses(each(80_000, 66_667), each(0, 60_000)), any_pitch) fails :hum
+}
+
+test "a pitch has to be in the band" {
+  pulses = even_pulses(5000)
+  expect measure(pulses, Band { low: 800_000, high: 800_000 }).pitch == 800_000
+  expect measure(pulses, Band { low: 800_001, high: 900_000 }) fails :too_low
+  expect measure(pulses, Band { low: 700_000, high: 799_999 }) fails :too_high
+}
+
+test "a note has to last for the whole gate" {
+  pulses = even_pulses(5000)
+  expect measure(pulses[..each(0..4)], any_pitch) fails :silent
+  expect measure(pulses[..70], any_pitch) fails :faded
+  expect measure(pulses[10..], any_pitch) fails :faded
+}
+
+test "pulses that are out of order or all at once are inconsistent" {
+  expect measure(even_pulses(5000).reversed(), any_pitch) fails :unsteady
+  expect measure(List.filled(50, Pulse { rise: 7, fall: 7 }), any_pitch) fails :unsteady
+}
