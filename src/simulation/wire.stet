@@ -6,9 +6,10 @@ pub const samples_per_second = 100_000
 
 const sample_seconds = 1.0 / F64(samples_per_second)
 
-// A sine wave that may fade, kept as a complex number that turns once in each cycle. The default
-// one is silent.
+// A sine wave that may fade, kept as a complex number that turns once in each cycle.
 pub type Oscillator { re: F64 = 0.0, im: F64 = 0.0, turn_re: F64 = 0.0, turn_im: F64 = 0.0 }
+
+pub fn Oscillator.silent() -> Oscillator { Oscillator {} }
 
 pub fn Oscillator.steady(hz: F64, level: F64) -> Oscillator {
   var oscillator = Oscillator { re: level }
@@ -54,7 +55,7 @@ const pickup_limit_hz = 20_000.0
 
 type Mode { oscillator: Oscillator = Oscillator {}, gain: F64 = 0.0 }
 
-// The fundamental and two overtones. The default wire makes no sound.
+// The fundamental and two overtones.
 pub type Wire { modes: [Mode; 3] = [Mode {}; 3] }
 
 pub fn Wire.at_rest(pitch_hz: F64, voice: Voice) -> Wire {

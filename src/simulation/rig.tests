@@ -1,0 +1,78 @@
+import ../board { recovery_ticks }
+
+const quiet = Voice { second_overtone: 0.0, third_overtone: 0.0, hum_mv: 0.0, noise_mv: 0.0 }
+
+// Channel 0 has an 800 Hz wire, channel 1 has a slack one, and channel 2 picks up only hum.
+fn test_rig() -> Rig {
+  var rig = Rig.new(50.0, 1)
+  rig.connect([
+    Sensor { pitch_hz: 800.0, voice: Voice { ..quiet, signal_mv: 1000.0 } },
+    Sensor { pitch_hz: 0.0, voice: quiet },
+    Sensor { pitch_hz: 0.0, voice: Voice { ..quiet, hum_mv: 5.0 } },
+  ])
+
+  rig
+}
+
+with Board = test_rig()
+
+fn pluck(channel: Size) {
+  Board.select(channel)
+  Board.drive_coil(800_000)
+  Board.pause(10 * ticks_per_ms)
+  Board.stop_coil()
+}
+
+fn rises_during(ms: Size) -> List<u16> {
+  Board.clear_captures()
+  Board.pause(ms * ticks_per_ms)
+  var stamps = List<u16>()
+  loop {
+    match Board.next_capture() {
+      :rising(stamp) => stamps.push(stamp)
+      :falling(_) => {}
+      :empty | :overrun => return stamps
+    }
+  }
+}
+
+test "a ringing wire's edges are a period apart" {
+  pluck(0)
+  Board.pause(recovery_ticks)
+  stamps = rises_during(18)
+  expect stamps.size >= 14
+  for i in 1..stamps.size { expect 4999 <= stamps[i] -% stamps[i - 1] <= 5001 }
+}
+
+test "the coil's drive is captured, and echoes until the amplifier has recovered" {
+  pluck(1)
+  expect Board.next_capture() is :rising(_)
+  expect not rises_during(3).is_empty()
+  Board.pause(recovery_ticks - 3 * ticks_per_ms)
+  expect rises_during(10).is_empty()
+}
+
+test "the previous gauge echoes after a switch" {
+  pluck(0)
+  Board.pause(recovery_ticks)
+  Board.select(1)
+  expect not rises_during(3).is_empty()
+  Board.pause(recovery_ticks - 3 * ticks_per_ms)
+  expect rises_during(10).is_empty()
+}
+
+test "a full queue reports an overrun until it's cleared" {
+  pluck(0)
+  Board.pause(30 * ticks_per_ms)
+  expect Board.next_capture() == :overrun
+  expect Board.next_capture() == :overrun
+  Board.clear_captures()
+  expect Board.next_capture() != :overrun
+}
+
+test "the timer wraps within one cycle of hum" {
+  Board.select(2)
+  stamps = rises_during(30)
+  expect stamps.size == 2
+  expect (Int(stamps[1] -% stamps[0]) - (80_000 - 65_536)).abs() <= 1
+}
