@@ -1,0 +1,117 @@
+// The driver. It plucks one gauge through the board, and times its ringing.
+import ./board { Board, recovery_ticks }
+import ./note { GateTime, Note, Pulse, Rejection, gate_ticks }
+import ./sweep { Band, Pitch, Sweep }
+import ./timer { Stopwatch, ticks_per_ms }
+
+// How long the coil plays each tone of a sweep.
+const tone_ticks = ticks_per_ms
+
+// Short enough that the queue can't fill at the highest pitch, nor the timer wrap between counts.
+const poll_ticks = ticks_per_ms / 2
+
+// The most gates that are timed after one pluck.
+const max_gates = 5
+
+pub type Outcome = heard(Note) | rejected(Rejection)
+
+fn pluck(tones: [Int]) {
+  for tone in tones {
+    Board.drive_coil(tone)
+    Board.pause(tone_ticks)
+  }
+
+  Board.stop_coil()
+  Board.pause(recovery_ticks)
+}
+
+// Collects the pulses of one gate that opens now.
+fn capture_gate() -> List<Pulse> {
+  // The watch starts before the queue is cleared, so that every edge in the queue is later.
+  var watch = Stopwatch.start(Board.timer())
+  Board.clear_captures()
+
+  var pulses = List<Pulse>(), rise: GateTime? = none
+  loop {
+    capture = Board.next_capture()
+
+    // The timer is read second. An edge that came after its count would look almost a wrap old.
+    watch.advance(Board.timer())
+    match capture {
+      :rising(stamp) => {
+        time = watch.time_of(stamp)
+        if time > gate_ticks { return pulses }
+        rise = time
+      }
+      :falling(stamp) => {
+        time = watch.time_of(stamp)
+        if time > gate_ticks { return pulses }
+        if rise.take() is some(start) { pulses.push(Pulse { rise: start, fall: time }) }
+      }
+      :empty => if watch.elapsed > gate_ticks { return pulses } else { Board.pause(poll_ticks) }
+      :overrun => fail Rejection.overrun
+    }
+  }
+}
+
+fn time_gate(band: Band) -> Outcome {
+  :heard(note.measure(capture_gate(), band) catch reason { return :rejected(reason) })
+}
+
+// Overtones fade sooner than the fundamental, so waiting can cure what they cause.
+table may_clear_up(reason: Rejection) -> Bool {
+  :unsteady or :overtone or :overrun                 => true
+  :silent or :faded or :hum or :too_low or :too_high => false
+}
+
+fn listen(band: Band) -> Outcome {
+  var outcome = time_gate(band)
+  for _ in 1..max_gates {
+    if not (outcome is :rejected(reason) and may_clear_up(reason)) { break }
+    outcome = time_gate(band)
+  }
+
+  outcome
+}
+
+fn try_sweep(plan: Sweep) -> Outcome {
+  pluck(plan.tones())
+  listen(plan.band)
+}
+
+// What the reader remembers of a gauge from one round to the next.
+pub type Channel {
+  pub readonly number: Size,
+  pub readonly range: Band,
+  pub readonly last_pitch: Pitch?,
+} where last_pitch is not some(pitch) or range.has(pitch)
+
+pub fn Channel.new(number: Size, range: Band) -> Channel {
+  Channel { number, range, last_pitch: none }
+}
+
+pub table Sweeps   | description: Str {
+  narrow           | "narrow"
+  full             | "full"
+  narrow_then_full | "narrow+full"
+}
+
+// A gauge is dead if its outcome is a rejection.
+pub data Reading { sweeps: Sweeps, outcome: Outcome }
+
+pub fn Channel.read(edit self) -> Reading {
+  Board.select(@number)
+  var sweeps = Sweeps.full
+  if @last_pitch is some(last_pitch) {
+    if try_sweep(sweep.narrow(@range, last_pitch)) is :heard(heard) {
+      @last_pitch = heard.pitch
+      return Reading { sweeps: :narrow, outcome: :heard(heard) }
+    }
+
+    sweeps = :narrow_then_full
+  }
+
+  outcome = try_sweep(sweep.full(@range))
+  if outcome is :heard(heard) { @last_pitch = heard.pitch }
+  Reading { sweeps, outcome }
+}

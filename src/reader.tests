@@ -1,0 +1,130 @@
+import ./simulation/rig { Rig, Sensor }
+import ./simulation/wire { Voice }
+
+const usual_range = Band { low: 450_000, high: 1_200_000 }
+const widest_range = Band { low: 400_000, high: 6_000_000 }
+const clean = Voice { second_overtone: 0.0, third_overtone: 0.0, hum_mv: 0.0, noise_mv: 0.0 }
+
+// One gauge on a board of its own.
+type Bench { rig: Rig, channel: Channel }
+
+fn Bench.new(range: Band = usual_range, mains_hz: F64 = 50.0, seed: Int = 1) -> Bench {
+  Bench { rig: Rig.new(mains_hz, seed), channel: Channel.new(0, range) }
+}
+
+fn Bench.read(edit self, pitch_hz: F64, voice: Voice = Voice {}) -> Reading {
+  @rig.connect([Sensor { pitch_hz, voice }])
+  with Board = edit @rig { @channel.read() }
+}
+
+fn read_once(pitch_hz: F64, voice: Voice) -> Reading {
+  var bench = Bench()
+  bench.read(pitch_hz, voice)
+}
+
+fn Reading.is_near(self, pitch_hz: F64, tolerance_hz: F64) -> Bool {
+  @outcome is :heard(heard) and (F64(heard.pitch) / 1000.0 - pitch_hz).abs() <= tolerance_hz
+}
+
+type InsidePitch = Int where 401_000 <= it <= 5_999_000
+
+// The seed sets where the timer starts, and it wraps six times in each gate. One period too many
+// or too few would be an error of 10 Hz.
+test "a clean wire is read at any pitch, wherever the timer wraps" (pitch: InsidePitch, seed: u16) {
+  var bench = Bench(widest_range, seed: seed)
+  hz = F64(pitch) / 1000.0
+  expect bench.read(hz, Voice { ..clean, signal_mv: 1000.0 }).is_near(hz, 0.02)
+}
+
+test "edges that are still queued when the gate closes are counted" {
+  var bench = Bench(widest_range, seed: each(0..20))
+  expect bench.read(5990.0, clean).is_near(5990.0, 0.1)
+}
+
+test "the coil's drive isn't mistaken for a wire" {
+  expect read_once(0.0, clean) == Reading { sweeps: :full, outcome: :rejected(:silent) }
+}
+
+test "a loud gauge leaves nothing in the next one's reading" {
+  var rig = Rig.new(50.0, 1)
+  rig.connect([
+    Sensor { pitch_hz: 800.0, voice: Voice { ..clean, signal_mv: 1000.0, decay_ms: 60_000.0 } },
+    Sensor { pitch_hz: 0.0, voice: clean },
+    Sensor { pitch_hz: 801.0, voice: clean },
+  ])
+
+  with Board = edit rig {
+    for number in [0, 1, 0, 2] {
+      var channel = Channel.new(number, usual_range)
+      reading = channel.read()
+      match number {
+        0 => expect reading.is_near(800.0, 0.02)
+        1 => expect reading.outcome == :rejected(:silent)
+        else => expect reading.is_near(801.0, 0.05)
+      }
+    }
+  }
+}
+
+test "hum alone is no reading, and a note is read through it" {
+  var bench = Bench(mains_hz: each(50.0, 60.0))
+  humming = Voice { hum_mv: 10.0 }
+  expect bench.read(0.0, humming).outcome == :rejected(:hum)
+  expect bench.read(853.21, humming).is_near(853.21, 0.1)
+}
+
+test "a note that's drowned in hum or noise is no reading" {
+  voice = each(Voice { hum_mv: 60.0 }, Voice { noise_mv: 6.0 })
+  expect read_once(800.0, voice).outcome == :rejected(:unsteady)
+}
+
+test "a flood of crossings is no reading" {
+  expect read_once(800.0, Voice { noise_mv: 500.0 }).outcome == :rejected(:overrun)
+}
+
+test "the reader waits for a loud overtone to fade" {
+  expect read_once(500.0, Voice { second_overtone: 2.0, decay_ms: 250.0 }).is_near(500.0, 0.5)
+}
+
+test "a slack wire's overtone isn't taken for its pitch" {
+  pitch_hz = each(400.0, 267.0)
+  voice = Voice { second_overtone: 0.5, third_overtone: 0.5 }
+  expect read_once(pitch_hz, voice).outcome == :rejected(:too_low)
+
+  var bench = Bench()
+  expect bench.read(800.0, voice).is_near(800.0, 0.5)
+  expect bench.read(pitch_hz, voice).outcome is :rejected(_)
+}
+
+test "an overtone that outlasts the reader is named" {
+  voice = Voice { ..clean, second_overtone: 4.0, decay_ms: 60_000.0 }
+  expect read_once(400.0, voice).outcome == :rejected(:overtone)
+}
+
+test "later sweeps follow the pitch, and take little over half the time" {
+  var bench = Bench()
+  start = bench.rig.now
+  expect bench.read(800.0).sweeps == :full
+  full_ticks = bench.rig.now - start
+  for hz in [820.0, 840.0, 860.0] {
+    before = bench.rig.now
+    reading = bench.read(hz)
+    expect reading.sweeps == :narrow and reading.is_near(hz, 0.1)
+    expect bench.rig.now - before < full_ticks * 6 / 10
+  }
+}
+
+test "a full sweep finds a pitch that a narrow one missed" {
+  var bench = Bench()
+  _ = bench.read(800.0)
+  reading = bench.read(1100.0)
+  expect reading.sweeps == :narrow_then_full and reading.is_near(1100.0, 0.1)
+  expect bench.read(1100.0).sweeps == :narrow
+}
+
+test "a dead gauge has had both sweeps, and can come back" {
+  var bench = Bench()
+  _ = bench.read(800.0)
+  expect bench.read(0.0) == Reading { sweeps: :narrow_then_full, outcome: :rejected(:hum) }
+  expect bench.read(800.0).sweeps == :narrow
+}
