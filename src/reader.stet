@@ -79,6 +79,19 @@ fn try_sweep(plan: Sweep) -> Outcome {
   listen(plan.band)
 }
 
+// A full sweep, and then a check of what it found. An overtone can hide its fundamental, as when
+// the sweep has canceled what was left of an earlier pluck. So the check plucks only where a
+// fundamental would be, and listens again.
+fn search(range: Band) -> Outcome {
+  found = try_sweep(sweep.full(range))
+  :heard(heard) = found else return found
+  pluck(sweep.narrow(range, heard.pitch).undertones())
+  checked = listen(range)
+
+  // If the wire has gone quiet by now, the check woke nothing.
+  if checked is :rejected(:silent | :faded | :hum) { found } else { checked }
+}
+
 // What the reader remembers of a gauge from one round to the next.
 pub type Channel {
   pub readonly number: Size,
@@ -99,19 +112,21 @@ pub table Sweeps   | description: Str {
 // A gauge is dead if its outcome is a rejection.
 pub data Reading { sweeps: Sweeps, outcome: Outcome }
 
+fn find_note(range: Band, last_pitch: Pitch?) -> Reading {
+  pitch = last_pitch else return Reading { sweeps: :full, outcome: search(range) }
+  var outcome = try_sweep(sweep.narrow(range, pitch))
+  if outcome is :heard(_) { return Reading { sweeps: :narrow, outcome } }
+
+  // The narrow sweep may have left the wire ringing, and a pluck in the opposite phase then stops
+  // it. That can't happen twice in a row, so a healthy wire is heard by the second search.
+  outcome = search(range)
+  if outcome is :rejected(_) { outcome = search(range) }
+  Reading { sweeps: :narrow_then_full, outcome }
+}
+
 pub fn Channel.read(edit self) -> Reading {
   Board.select(@number)
-  var sweeps = Sweeps.full
-  if @last_pitch is some(last_pitch) {
-    if try_sweep(sweep.narrow(@range, last_pitch)) is :heard(heard) {
-      @last_pitch = heard.pitch
-      return Reading { sweeps: :narrow, outcome: :heard(heard) }
-    }
-
-    sweeps = :narrow_then_full
-  }
-
-  outcome = try_sweep(sweep.full(@range))
-  if outcome is :heard(heard) { @last_pitch = heard.pitch }
-  Reading { sweeps, outcome }
+  reading = find_note(@range, @last_pitch)
+  if reading.outcome is :heard(heard) { @last_pitch = heard.pitch }
+  reading
 }

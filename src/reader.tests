@@ -101,7 +101,7 @@ test "an overtone that outlasts the reader is named" {
   expect read_once(400.0, voice).outcome == :rejected(:overtone)
 }
 
-test "later sweeps follow the pitch, and take little over half the time" {
+test "later sweeps follow the pitch, and take under half the time" {
   var bench = Bench()
   start = bench.rig.now
   expect bench.read(800.0).sweeps == :full
@@ -110,7 +110,7 @@ test "later sweeps follow the pitch, and take little over half the time" {
     before = bench.rig.now
     reading = bench.read(hz)
     expect reading.sweeps == :narrow and reading.is_near(hz, 0.1)
-    expect bench.rig.now - before < full_ticks * 6 / 10
+    expect bench.rig.now - before < full_ticks / 2
   }
 }
 
@@ -127,4 +127,58 @@ test "a dead gauge has had both sweeps, and can come back" {
   _ = bench.read(800.0)
   expect bench.read(0.0) == Reading { sweeps: :narrow_then_full, outcome: :rejected(:hum) }
   expect bench.read(800.0).sweeps == :narrow
+}
+
+// In the next two tests, the narrow sweep leaves the wire ringing. Whether the next pluck cancels
+// that depends on their phases, so each test steps through pitches that give every phase.
+test "a healthy gauge isn't dead because two plucks canceled" {
+  for step in 0..150 {
+    var bench = Bench()
+    _ = bench.read(800.0)
+    hz = 824.5 + 0.05 * F64(step)
+    expect bench.read(hz, Voice { signal_mv: 10.0, decay_ms: 3000.0 }).is_near(hz, 0.5)
+  }
+}
+
+test "an overtone isn't accepted because two plucks canceled the fundamental" {
+  for step in 0..100 {
+    var bench = Bench()
+    _ = bench.read(560.0)
+    hz = 281.0 + 0.05 * F64(step)
+    voice = Voice { ..clean, second_overtone: 4.0, decay_ms: 15_000.0 }
+    expect bench.read(hz, voice).outcome is :rejected(_)
+  }
+}
+
+// The first and third modes lie to each side of the second, and in the right phase they only make
+// it louder and softer, which its crossings don't show.
+test "an overtone isn't accepted because its neighbors hid each other" {
+  voice = Voice { decay_ms: 1748.38, second_overtone: 2.592, third_overtone: 1.272 }
+  var bench = Bench(widest_range, seed: each(0..4))
+  reading = bench.read(806.9842, voice)
+  expect reading.outcome is :rejected(_) or reading.is_near(806.9842, 1.0)
+}
+
+data Trial { first_hz: TrialHz, divisor: Divisor, drift: u8, levels: [u8; 5], seed: u16 }
+type TrialHz = Int where 450 <= it <= 1200
+type Divisor = Int where 1 <= it <= 3
+
+// The wire's pitch moves a little, or drops so that an overtone takes its place.
+test "whatever the signal, a pitch that's reported is the wire's own" (trial: Trial) {
+  levels = trial.levels.map(level => F64(level) / 255.0)
+  voice = Voice {
+    decay_ms: 50.0 + 3000.0 * levels[0],
+    second_overtone: 4.0 * levels[1],
+    third_overtone: 4.0 * levels[2],
+    hum_mv: 30.0 * levels[3],
+    noise_mv: 2.0 * levels[4],
+  }
+
+  first_hz = F64(trial.first_hz)
+  second_hz = first_hz / F64(trial.divisor) * (0.96 + 0.08 * F64(trial.drift) / 255.0)
+  var bench = Bench(seed: trial.seed)
+  for hz in [first_hz, second_hz] {
+    reading = bench.read(hz, voice)
+    expect reading.outcome is :rejected(_) or reading.is_near(hz, 2.0)
+  }
 }

@@ -49,10 +49,17 @@ pub fn narrow(range: Band, last_pitch: Pitch) -> Sweep {
 // nothing else were plucked. So the sweep goes on through a half and a third of the band, to wake
 // that wire's fundamental too. It runs downward, so that overtones start to fade first, and it
 // never passes a frequency twice, since a second pluck can cancel the first.
-pub fn Sweep.tones(self) -> List<Int> {
+pub fn Sweep.tones(self) -> List<Int> { @tones_from(1) }
+
+// Only the tones below the band, which wake a fundamental and leave a note in the band alone.
+pub fn Sweep.undertones(self) -> List<Int> { @tones_from(2) }
+
+fn Sweep.tones_from(self, first_divisor: Int) -> List<Int> {
+  require first_divisor >= 1
+
   step = max((@band.high - @band.low).ceil_div(@kind.steps), 1)
   var tones = List<Int>(), tone = Int(@band.high)
-  for divisor in 1..=highest_overtone {
+  for divisor in first_divisor..=highest_overtone {
     tone = min(tone, @band.high / divisor)
     while tone >= @band.low / divisor {
       tones.push(tone)

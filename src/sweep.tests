@@ -26,3 +26,8 @@ test "a sweep passes every pitch in its band, and a half and a third of it" (
     expect plan.tones().any(tone => (tone - fundamental).abs() <= width / plan.kind.steps + 1)
   }
 }
+
+test "the undertones are a sweep's tones without its band" {
+  plan = narrow(range, 800_000)
+  expect plan.undertones() == plan.tones().filter(tone => not plan.band.has(tone))
+}
