@@ -15,6 +15,8 @@ const max_gates = 5
 
 pub type Outcome = heard(Note) | rejected(Rejection)
 
+fn Outcome.is_quiet(self) -> Bool { self is :rejected(:silent | :faded | :hum) }
+
 fn pluck(tones: [Int]) {
   for tone in tones {
     Board.drive_coil(tone)
@@ -68,7 +70,9 @@ fn listen(band: Band) -> Outcome {
   var outcome = time_gate(band)
   for _ in 1..max_gates {
     if not (outcome is :rejected(reason) and may_clear_up(reason)) { break }
-    outcome = time_gate(band)
+    next = time_gate(band)
+    if next.is_quiet() { break }  // The earlier reason says more about what's wrong.
+    outcome = next
   }
 
   outcome
@@ -89,7 +93,7 @@ fn search(range: Band) -> Outcome {
   checked = listen(range)
 
   // If the wire has gone quiet by now, the check woke nothing.
-  if checked is :rejected(:silent | :faded | :hum) { found } else { checked }
+  if checked.is_quiet() { found } else { checked }
 }
 
 // What the reader remembers of a gauge from one round to the next.

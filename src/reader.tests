@@ -78,6 +78,11 @@ test "a note that's drowned in hum or noise is no reading" {
   expect read_once(800.0, voice).outcome == :rejected(:unsteady)
 }
 
+test "an uneven note that dies away isn't blamed on hum" {
+  voice = Voice { decay_ms: 60.0, hum_mv: 8.0 }
+  expect read_once(500.0, voice).outcome == :rejected(:unsteady)
+}
+
 test "a flood of crossings is no reading" {
   expect read_once(800.0, Voice { noise_mv: 500.0 }).outcome == :rejected(:overrun)
 }
