@@ -159,7 +159,7 @@ test "an overtone isn't accepted because two plucks canceled the fundamental" {
 // it louder and softer, which its crossings don't show.
 test "an overtone isn't accepted because its neighbors hid each other" {
   voice = Voice { decay_ms: 1748.38, second_overtone: 2.592, third_overtone: 1.272 }
-  var bench = Bench(widest_range, seed: each(0..4))
+  var bench = Bench(widest_range, seed: 41)  // This seed's timing gives that phase.
   reading = bench.read(806.9842, voice)
   expect reading.outcome is :rejected(_) or reading.is_near(806.9842, 1.0)
 }
