@@ -33,4 +33,7 @@ pub port Board {
 
   // Removes the oldest edge from the queue.
   next_capture() -> Capture
+
+  // Converts the voltage across the selected gauge's thermistor.
+  thermistor() -> u16
 }

@@ -2,6 +2,7 @@
 // so stale edges, hum and overtones reach the reader as they would from real hardware.
 import random
 import ../board { Board, Capture, queue_depth }
+import ../thermistor { beta_kelvin, full_scale, kelvin_at_zero_celsius, nominal_kelvin }
 import ../timer { ticks_per_ms, ticks_per_second }
 import ./wire { Oscillator, Voice, Wire, samples_per_second }
 
@@ -15,8 +16,9 @@ const drive_mv = 2000.0
 
 const amplifier_decay_seconds = 0.0005
 
-// What a channel is wired to. A slack wire has a pitch of 0.
-pub data Sensor { pitch_hz: F64, voice: Voice = Voice {} }
+// What a channel is wired to. A slack wire has a pitch of 0, and a broken thermistor has no
+// temperature.
+pub data Sensor { pitch_hz: F64, voice: Voice = Voice {}, celsius: F64? = 20.0 }
 
 pub type Rig {
   mains_hz: F64,
@@ -126,5 +128,13 @@ pub Rig is Board {
   fn next_capture(edit self) -> Capture {
     @run(1)
     if @has_overrun { :overrun } else { @queue.pop_front() else :empty }
+  }
+
+  fn thermistor(edit self) -> u16 {
+    @run(1)
+    celsius = @sensor.celsius else return full_scale
+    ratio = (beta_kelvin * (1.0 / (celsius + kelvin_at_zero_celsius) - 1.0 / nominal_kelvin)).exp()
+    code = (F64(full_scale) * ratio / (1.0 + ratio)).round().to_int()
+    u16(code else panic("the temperature is above absolute zero"))
   }
 }

@@ -76,3 +76,19 @@ test "the timer wraps within one cycle of hum" {
   expect stamps.size == 2
   expect (Int(stamps[1] -% stamps[0]) - (80_000 - 65_536)).abs() <= 1
 }
+
+test "a thermistor reads back every temperature in its range, and none when it's broken" {
+  var rig = Rig.new(50.0, 1)
+  degrees = each(-40..=85)
+  rig.connect([
+    Sensor { pitch_hz: 0.0, celsius: F64(degrees) },
+    Sensor { pitch_hz: 0.0, celsius: none },
+  ])
+
+  with Board = edit rig {
+    Board.select(0)
+    expect thermistor.celsius(Board.thermistor()) is some(read) and read.units == degrees * 100
+    Board.select(1)
+    expect thermistor.celsius(Board.thermistor()) is none
+  }
+}
