@@ -1,0 +1,38 @@
+// Follows one gauge from its unloaded baseline through the later rounds.
+import ./board { Board }
+import ./reader { Channel, Reading }
+import ./strain { Calibration, Microstrain }
+import ./thermistor { Celsius }
+
+pub data Measurement {
+  reading: Reading,
+  celsius: Celsius?,
+  strain: Microstrain?,
+  change: Microstrain?,  // since the baseline
+}
+
+// A gauge that gave no strain while the bridge was unloaded never gets a baseline, since a later
+// one would hide the load that was on it then.
+pub type Gauge { channel: Channel, calibration: Calibration, pub readonly baseline: Microstrain? }
+
+// Takes a gauge's first measurement. The bridge has to be unloaded.
+pub fn Gauge.zero(take channel: Channel, calibration: Calibration) -> (Gauge, Measurement) {
+  var gauge = Gauge { channel, calibration, baseline: none }
+  first = gauge.measure()
+  gauge.baseline = first.strain
+  (gauge, Measurement { ..first, change: gauge.change(first.strain) })
+}
+
+pub fn Gauge.measure(edit self) -> Measurement {
+  reading = @channel.read()
+  celsius = thermistor.celsius(Board.thermistor())
+  strain = @corrected_strain(reading, celsius)
+  Measurement { reading, celsius, strain, change: @change(strain) }
+}
+
+fn Gauge.corrected_strain(self, reading: Reading, celsius: Celsius?) -> Microstrain? {
+  :heard(note) = reading.outcome else return none
+  @calibration.strain(note.pitch, try celsius)
+}
+
+fn Gauge.change(self, strain: Microstrain?) -> Microstrain? { (try strain) - (try @baseline) }
