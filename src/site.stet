@@ -1,0 +1,108 @@
+// Reads the JSON file that describes a bridge's gauges, and what happens to it in each round.
+import json { Json }
+import ./simulation/rig { Sensor }
+import ./simulation/wire { Voice }
+import ./strain { Calibration, GaugeFactor, ThermalFactor, reference_celsius }
+import ./sweep { Band, highest_hz, lowest_hz, millihertz_per_hz }
+import ./thermistor { Celsius }
+
+pub data Site { mains_hz: MainsHz = 50, gauges: Gauges, rounds: Rounds }
+
+pub type MainsHz = Int where it == 50 or it == 60, "must be 50 or 60"
+pub type Gauges = List<Installation> where it.size > 0, "can't be empty"
+pub type Rounds = List<Round> where it.size > 0, "can't be empty"
+
+// A gauge's channel is its position in the list.
+pub data Installation {
+  name: Name,
+  gauge_factor: GaugeFactor,
+  thermal_factor: ThermalFactor = 2.2,
+  low_hz: RangeHz = 450,
+  high_hz: RangeHz = 1200,
+
+  // Only the simulation sees the rest.
+  pitch_hz: WireHz,  // unloaded, at the reference temperature
+  signal: Voice = Voice {},
+} where low_hz < high_hz, "low_hz must be below high_hz"
+
+pub type Name = Text where not it.is_blank(), "can't be blank"
+pub type RangeHz = Int where lowest_hz <= it <= highest_hz
+pub type WireHz = F64 where 0.0 <= it <= 20_000.0
+
+// A round stands alone, so a load or a fault lasts only as long as the rounds list it.
+pub data Round {
+  name: Name,
+  celsius: Celsius = reference_celsius,
+  load: Map<Text, Load> = Map(),  // microstrain, by gauge
+  broken_wires: List<Text> = [],
+  broken_thermistors: List<Text> = [],
+}
+
+pub type Load = F64 where -1.0e6 <= it <= 1.0e6
+
+Site is Json
+Installation is Json
+Round is Json
+
+pub type Mistake = repeated_gauge(Text) | unknown_gauge(round: Text, gauge: Text) | loaded_baseline
+
+pub Mistake is Shown {
+  fn text(self) -> LogLine {
+    match self {
+      :repeated_gauge(name) => "two gauges are named {name}"
+      :unknown_gauge(round, gauge) => "round {round} names {gauge}, which isn't a gauge"
+      :loaded_baseline => "the first round is the unloaded baseline, so it can't have a load"
+    }
+  }
+}
+
+// Fails with a json.Error or a Mistake.
+pub fn parse(source: [u8]) -> Site {
+  site = json.decode_strict<Site>(source)
+  var names = Set<Text>()
+  for gauge in site.gauges {
+    if names.has(gauge.name) { fail Mistake.repeated_gauge(gauge.name) }
+    names.add(gauge.name)
+  }
+
+  for round in site.rounds {
+    for name in round.load.keys() + round.broken_wires + round.broken_thermistors {
+      if not names.has(name) { fail Mistake.unknown_gauge(round.name, name) }
+    }
+  }
+
+  if site.rounds[0].load.any((_, load) => load != 0.0) { fail Mistake.loaded_baseline }
+  site
+}
+
+pub fn Installation.range(self) -> Band {
+  Band { low: @low_hz * millihertz_per_hz, high: @high_hz * millihertz_per_hz }
+}
+
+pub fn Installation.calibration(self) -> Calibration {
+  Calibration { gauge_factor: @gauge_factor, thermal_factor: @thermal_factor }
+}
+
+// The true pitch of the gauge's wire, or 0 if it has been compressed until it's slack. This doesn't
+// share code with the reader's conversion, so that each checks the other.
+fn Installation.pitch_under(self, load: F64, celsius: F64) -> F64 {
+  warming = celsius - F64(reference_celsius)
+  microstrain = load - F64(@thermal_factor) * warming
+  squared = @pitch_hz * @pitch_hz + 1000.0 * microstrain / F64(@gauge_factor)
+  if squared > 0.0 { squared.sqrt() } else { 0.0 }
+}
+
+// The state of each channel's gauge during a round.
+pub fn Site.sensors(self, round: Round) -> List<Sensor> {
+  broken_wires = Set.of(round.broken_wires)
+  broken_thermistors = Set.of(round.broken_thermistors)
+  celsius = F64(round.celsius)
+  @gauges.map(gauge => {
+    pitch_hz = gauge.pitch_under(round.load.get(gauge.name) else 0.0, celsius)
+    Sensor {
+      pitch_hz: if broken_wires.has(gauge.name) { 0.0 } else { pitch_hz },
+      voice: gauge.signal,
+      celsius: if broken_thermistors.has(gauge.name) { none } else { celsius },
+    }
+  })
+}
