@@ -1,0 +1,53 @@
+// Lays out a round as a table.
+import printf
+import unicode { Align }
+import ./gauge { Measurement }
+import ./site { Installation }
+import ./strain { Microstrain }
+import ./survey { RoundResult }
+
+type Hertz = Decimal(3)
+
+const headings: List<Text> = [
+  "gauge", "pitch Hz", "temp °C", "strain µε", "change µε", "quality", "sweep", "status",
+]
+
+const alignments: List<Align> = [:left, :right, :right, :right, :right, :right, :left, :left]
+
+const missing = "-"
+
+fn signed(change: Microstrain) -> Text {
+  if change > 0 { "+{change}" } else { "{change}" }
+}
+
+fn status(measurement: Measurement) -> Text {
+  if measurement.reading.outcome is :rejected(reason) { return "dead: {reason.description}" }
+  if measurement.celsius is none { return "no temperature" }
+  if measurement.change is none { return "no baseline" }
+  "ok"
+}
+
+fn row(name: Str, measurement: Measurement) -> List<Text> {
+  note = if measurement.reading.outcome is :heard(heard) { some(heard) } else { none }
+  [
+    name,
+    note.map(heard => Hertz.units(heard.pitch).text()) else missing,
+    measurement.celsius.map(celsius => F64(celsius).to_fixed(1)) else missing,
+    measurement.strain.map(strain => strain.text()) else missing,
+    measurement.change.map(signed) else missing,
+    note.map(heard => "{heard.quality}%") else missing,
+    measurement.reading.sweeps.description,
+    status(measurement),
+  ]
+}
+
+// A round after the first begins with a blank line.
+pub fn round_text(gauges: [Installation], round: RoundResult) -> Text {
+  require gauges.size == round.measurements.size
+
+  var rows: List<List<Text>> = [headings]
+  for index, gauge in gauges { rows.push(row(gauge.name, round.measurements[index])) }
+  label = if round.number == 1 { "Round 1, baseline" } else { "\nRound {round.number}" }
+  name = printf.replace_control_chars(round.name)
+  "{label}: {name} ({round.ms} ms)\n{unicode.format_table(rows, alignments)}"
+}
