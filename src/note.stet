@@ -50,8 +50,18 @@ fn wander(pulses: [Pulse], index: Size) -> Int {
 }
 
 fn worst_wander(pulses: [Pulse]) -> Int {
+  claim result >= 0 and every index in 0..pulses.size { drift(pulses, index).abs() <= result }
+  claim result == 0 or any index in 0..pulses.size { drift(pulses, index).abs() == result }
+
   var worst = 0
-  for index in 0..pulses.size { worst = max(worst, wander(pulses, index)) }
+  for index in 0..pulses.size {
+    invariant worst >= 0 and every done in 0..index { drift(pulses, done).abs() <= worst }
+
+    invariant worst == 0 or any done in 0..index { drift(pulses, done).abs() == worst }
+
+    worst = max(worst, wander(pulses, index))
+  }
+
   worst
 }
 
@@ -89,9 +99,54 @@ fn is_overtone(pulses: [Pulse]) -> Bool {
 
 fn is_mains(millihertz: Int) -> Bool { 45_000 <= millihertz <= 65_000 }
 
+// The terms of the claims below. Times are in half ticks.
+spec fn between(pulses: [Pulse], from: Int, to: Int) -> Int {
+  if 0 <= from <= to < pulses.size {
+    pulses[to].rise + pulses[to].fall - pulses[from].rise - pulses[from].fall
+  } else {
+    0
+  }
+}
+
+spec fn total_time(pulses: [Pulse]) -> Int { between(pulses, 0, pulses.size - 1) }
+
+spec fn drift(pulses: [Pulse], index: Int) -> Int {
+  between(pulses, 0, index) * (pulses.size - 1) - index * total_time(pulses)
+}
+
+// Whether every pulse is within 5% of a period of its place.
+spec fn is_steady(pulses: [Pulse]) -> Bool {
+  total_time(pulses) > 0
+    and every index in 0..pulses.size { drift(pulses, index).abs() * 20 <= total_time(pulses) }
+}
+
+// Whether the period that ends at this pulse is within a tenth of the average period.
+spec fn is_near_average(pulses: [Pulse], index: Int) -> Bool {
+  (between(pulses, index - 1, index) * (pulses.size - 1) - total_time(pulses)).abs() * 10
+    <= total_time(pulses)
+}
+
 // Measures one gate's pulses, or fails with a Rejection. Uneven pulses are never dropped or
 // repaired, since a guess could miscount the periods.
 pub fn measure(pulses: [Pulse], band: Band) -> Note {
+  claim if succeeds { band.has(result.pitch) }
+
+  // The pitch is the number of periods over their time, to the nearest millihertz.
+  claim if succeeds {
+    error = result.pitch * total_time(pulses) - (pulses.size - 1) * 2 * ticks_per_second * 1000
+    total_time(pulses) > 0 and 2 * error.abs() <= total_time(pulses)
+  }
+
+  claim if succeeds { is_steady(pulses) }
+
+  // No period is so long or so short that it could hide a missed pulse or a spurious one.
+  claim if succeeds {
+    every index in 1..pulses.size { is_near_average(pulses, index) }
+  }
+
+  // Even pulses are never called inconsistent.
+  claim if fails Rejection.unsteady { not is_steady(pulses) }
+
   if pulses.size < min_pulses { fail Rejection.silent }
 
   half_ticks = span(pulses)
