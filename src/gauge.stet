@@ -17,6 +17,11 @@ pub type Gauge { channel: Channel, calibration: Calibration, pub readonly baseli
 
 // Takes a gauge's first measurement. The bridge has to be unloaded.
 pub fn Gauge.zero(take channel: Channel, calibration: Calibration) -> (Gauge, Measurement) {
+  claim result.0.baseline == result.1.strain
+  claim if result.1.reading.outcome is :rejected(_) {
+    result.1.strain is none and result.1.change is none
+  }
+
   var gauge = Gauge { channel, calibration, baseline: none }
   first = gauge.measure()
   gauge.baseline = first.strain
@@ -24,6 +29,18 @@ pub fn Gauge.zero(take channel: Channel, calibration: Calibration) -> (Gauge, Me
 }
 
 pub fn Gauge.measure(edit self) -> Measurement {
+  claim @baseline == old @baseline
+
+  // There's a strain exactly when there's both a good note and a temperature to correct it with.
+  claim (result.strain is not none)
+    == (result.reading.outcome is :heard(_) and result.celsius is not none)
+
+  claim if result.strain is some(now) and @baseline is some(unloaded) {
+    result.change is some(change) and change == now - unloaded
+  } else {
+    result.change is none
+  }
+
   reading = @channel.read()
   celsius = thermistor.celsius(Board.thermistor())
   strain = @corrected_strain(reading, celsius)

@@ -18,6 +18,8 @@ pub type Outcome = heard(Note) | rejected(Rejection)
 fn Outcome.is_quiet(self) -> Bool { self is :rejected(:silent | :faded | :hum) }
 
 fn pluck(tones: [Int]) {
+  claim Board.drive_coil.calls.map(call => call.args.millihertz) == tones
+
   for tone in tones {
     Board.drive_coil(tone)
     Board.pause(tone_ticks)
@@ -128,7 +130,36 @@ fn find_note(range: Band, last_pitch: Pitch?) -> Reading {
   Reading { sweeps: :narrow_then_full, outcome }
 }
 
+// Whether nothing in the capture queue can be from the coil or from another gauge: the coil was
+// stopped after its last tone, the amplifier was given time to recover after that and after the
+// last switch, and then the queue was cleared.
+spec fn has_only_fresh_edges() -> Bool {
+  (after Board.drive_coil(_) returned _ { Board.stop_coil called })
+    and (after Board.stop_coil returned _ { has_recovered() })
+    and (after Board.select(_) returned _ { has_recovered() })
+    and (after Board.pause(ticks) returned _ {
+      ticks < recovery_ticks or Board.clear_captures called
+    })
+}
+
+spec fn has_recovered() -> Bool {
+  any Board.pause(ticks) returned _ { ticks >= recovery_ticks }
+}
+
 pub fn Channel.read(edit self) -> Reading {
+  // Edges are read only from this gauge, and only once it's ringing freely.
+  claim before Board.select(number) { number == old @number }
+  claim before Board.next_capture { Board.select called and has_only_fresh_edges() }
+
+  // A gauge is dead only after a sweep of its whole range.
+  claim if result.outcome is :rejected(_) {
+    any try_sweep(plan) returned _ { plan.kind == :full and plan.band == old @range }
+  }
+
+  // The next narrow sweep goes around the last good pitch.
+  claim @last_pitch
+    == if result.outcome is :heard(heard) { some(heard.pitch) } else { old @last_pitch }
+
   Board.select(@number)
   reading = find_note(@range, @last_pitch)
   if reading.outcome is :heard(heard) { @last_pitch = heard.pitch }
