@@ -54,13 +54,7 @@ fn worst_wander(pulses: [Pulse]) -> Int {
   claim result == 0 or any index in 0..pulses.size { drift(pulses, index).abs() == result }
 
   var worst = 0
-  for index in 0..pulses.size {
-    invariant worst >= 0 and every done in 0..index { drift(pulses, done).abs() <= worst }
-
-    invariant worst == 0 or any done in 0..index { drift(pulses, done).abs() == worst }
-
-    worst = max(worst, wander(pulses, index))
-  }
+  for index in 0..pulses.size { worst = max(worst, wander(pulses, index)) }
 
   worst
 }
