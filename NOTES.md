@@ -8,8 +8,19 @@ The spec is a short brief. These are the choices that the owner is likeliest to 
 
 ## Rules that must always hold
 1. No reading contains a crossing that was captured while the coil was driven, or that came from the previous gauge.
-2. No gauge is called dead until a full sweep of it has failed in that round.
+2. No gauge is called dead until it has had a full sweep in that round.
 3. Periods are counted and timed exactly, however often the timer wraps around.
 4. A note whose periods are inconsistent gives no strain value.
 5. Mains hum and overtones are never reported as a gauge's pitch.
 6. A change is measured only from the same gauge's unloaded reading, and temperature alone doesn't show up as a change.
+
+## Other rules
+- A narrow sweep covers 3% to each side of the last good pitch, and accepts only a pitch in that band.
+- Every sweep also passes through a half and a third of its band, to wake the fundamental of a slack wire. Overtones above the third are neither simulated nor guarded against.
+- A pitch that a full sweep finds is checked by plucking below it and listening again. A weak note that turns uneven during the check is rejected.
+- If the full sweep after a failed narrow one also fails, it's repeated once, since two plucks can cancel.
+- The reader times up to five gates of 100 ms after a pluck, while an overtone or uneven periods may still clear up.
+- "Dead" means that there was no trustworthy pitch in this round, and the reason follows it. The gauge is tried again in the next round, starting around its last good pitch.
+- A gauge that gave no strain in the first round shows "no baseline", and has no change for the rest of the run.
+- A gauge whose thermistor is broken shows its pitch, and no strain.
+- Rounds are taken to be far enough apart that every wire starts at rest.
