@@ -5,8 +5,10 @@ import ./gauge { Measurement }
 import ./site { Installation }
 import ./strain { Microstrain }
 import ./survey { RoundResult }
+import ./thermistor { Celsius }
 
 type Hertz = Decimal(3)
+type Tenths = Decimal(1)
 
 const headings: List<Text> = [
   "gauge", "pitch Hz", "temp °C", "strain µε", "change µε", "quality", "sweep", "status",
@@ -18,6 +20,16 @@ const missing = "-"
 
 fn signed(change: Microstrain) -> Text {
   if change > 0 { "+{change}" } else { "{change}" }
+}
+
+fn in_tenths(celsius: Celsius) -> Text {
+  (Tenths.from_decimal(celsius, :half_even) else panic("a temperature is small")).text()
+}
+
+test in_tenths {
+  19.46 => "19.5"
+  -0.01 => "0.0"
+  -40   => "-40.0"
 }
 
 fn status(measurement: Measurement) -> Text {
@@ -32,7 +44,7 @@ fn row(name: Str, measurement: Measurement) -> List<Text> {
   [
     name,
     note.map(heard => Hertz.units(heard.pitch).text()) else missing,
-    measurement.celsius.map(celsius => F64(celsius).to_fixed(1)) else missing,
+    measurement.celsius.map(in_tenths) else missing,
     measurement.strain.map(strain => strain.text()) else missing,
     measurement.change.map(signed) else missing,
     note.map(heard => "{heard.quality}%") else missing,
