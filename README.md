@@ -52,7 +52,7 @@ src/reader.stet is the driver. It sees only the port in src/board.stet: a multip
 - The reader takes no crossing from the board until it has selected that gauge, stopped the coil, waited out the amplifier's recovery and then cleared the queue. That the wait is long enough is only tested, on the simulated board.
 - A gauge is called dead only after a sweep of its whole range was tried in that round. That a sweep's tones cover its range, and that a narrow sweep comes first, are only tested.
 - Timestamps are placed exactly across the timer's wraparound, provided that the timer is read, and each edge collected, within one wrap (16 ms). That the reader is always that prompt is only tested.
-- A pitch is the number of periods in the captured pulses over their time, to the nearest millihertz. It's given only if every pulse is within 5% of a period of its place, so no period is more than 10% from the average. Pairing edges into pulses is only tested.
+- A pitch is the number of periods in the captured pulses over their time, to the nearest millihertz. It's given only if every pulse is within 5% of a period of its place, so no period is more than 10% from the average. Pairing edges into pulses, and passing the pitch on to the table, are only tested.
 - There's a strain only when there's both an accepted note and a temperature. A change is that strain less the gauge's first one, and later rounds never alter the baseline.
 
 ## What's only tested
