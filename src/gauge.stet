@@ -15,9 +15,23 @@ pub data Measurement {
 // one would hide the load that was on it then.
 pub type Gauge { channel: Channel, calibration: Calibration, pub readonly baseline: Microstrain? }
 
+// Whether a measurement comes from a reading and a temperature that were taken in this call. It has
+// a strain exactly when it has both a good note and a temperature, and the strain is theirs.
+spec fn is_measured_now(measurement: Measurement, calibration: Calibration) -> Bool {
+  (last Channel.read returned reading and reading == measurement.reading)
+    and (last Board.thermistor returned code and thermistor.celsius(code) == measurement.celsius)
+    and if measurement.reading.outcome is :heard(note) and measurement.celsius is some(celsius) {
+      measurement.strain is some(strain) and calibration.gives(strain, note.pitch, celsius)
+    } else {
+      measurement.strain is none
+    }
+}
+
 // Takes a gauge's first measurement. The bridge has to be unloaded.
 pub fn Gauge.zero(take channel: Channel, calibration: Calibration) -> (Gauge, Measurement) {
   claim result.0.baseline == result.1.strain
+  claim result.0.calibration == calibration and is_measured_now(result.1, calibration)
+  claim result.1.change == if result.1.strain is none { none } else { some(Microstrain.units(0)) }
   claim if result.1.reading.outcome is :rejected(_) {
     result.1.strain is none and result.1.change is none
   }
@@ -29,7 +43,13 @@ pub fn Gauge.zero(take channel: Channel, calibration: Calibration) -> (Gauge, Me
 }
 
 pub fn Gauge.measure(edit self) -> Measurement {
-  claim @baseline == old @baseline
+  claim @baseline == old @baseline and @calibration == old @calibration
+  claim is_measured_now(result, old @calibration)
+
+  // The temperature is this gauge's, and not that of the one that was selected before it.
+  claim before Board.thermistor {
+    last Board.select(number) returned _ and number == old @channel.number
+  }
 
   // There's a strain exactly when there's both a good note and a temperature to correct it with.
   claim (result.strain is not none)
