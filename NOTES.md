@@ -17,7 +17,7 @@ The spec is a short brief. These are the choices that the owner is likeliest to 
 ## Other rules
 - A narrow sweep covers 3% to each side of the last good pitch, and accepts only a pitch in that band.
 - Every sweep also passes through a half and a third of its band, to wake the fundamental of a slack wire. Overtones above the third are neither simulated nor guarded against.
-- A pitch that a full sweep finds is checked by plucking below it and listening again. A weak note that turns uneven during the check is rejected.
+- A pitch that a full sweep finds is checked by plucking below it, harder than the sweeps did, and listening again. A weak note that turns uneven during the check is rejected.
 - If the full sweep after a failed narrow one also fails, it's repeated once, since two plucks can cancel.
 - The reader times up to five gates of 100 ms after a pluck, while an overtone or uneven periods may still clear up.
 - "Dead" means that there was no trustworthy pitch in this round, and the reason follows it. The gauge is tried again in the next round, starting around its last good pitch.

@@ -91,7 +91,7 @@ fn try_sweep(plan: Sweep) -> Outcome {
 fn search(range: Band) -> Outcome {
   found = try_sweep(sweep.full(range))
   :heard(heard) = found else return found
-  pluck(sweep.narrow(range, heard.pitch).undertones())
+  pluck(sweep.undertones(range, heard.pitch))
   checked = listen(range)
 
   // If the wire has gone quiet by now, the check woke nothing.

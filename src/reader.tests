@@ -164,6 +164,65 @@ test "an overtone isn't accepted because its neighbors hid each other" {
   expect reading.outcome is :rejected(_) or reading.is_near(806.9842, 1.0)
 }
 
+// A wire that's read at one pitch, and then goes slack.
+data Slackening {
+  seed: Int,
+  mains_hz: F64,
+  range: (Int, Int),
+  pitches: (F64, F64),
+  levels: [F64; 6],
+}
+
+// A long random search found these. In each, the sweeps before the check leave the fundamental in
+// the phase that cancels a pluck no stronger than theirs.
+const slackenings: List<Slackening> = [
+  Slackening {
+    seed: 42_125,
+    mains_hz: 60.0,
+    range: (2386, 2406),
+    pitches: (2387.3989, 799.8991),
+    levels: [309.1521, 7118.869, 0.6416, 4.0, 3.8945, 0.9677],
+  },
+  Slackening {
+    seed: 215_848,
+    mains_hz: 50.0,
+    range: (1959, 2049),
+    pitches: (1981.4343, 1011.021),
+    levels: [15.6388, 4279.2456, 3.9473, 0.0, 0.116, 0.0263],
+  },
+  Slackening {
+    seed: 52_994,
+    mains_hz: 60.0,
+    range: (644, 663),
+    pitches: (653.5223, 324.6648),
+    levels: [70.7185, 13_848.9955, 4.0, 0.6742, 2.7462, 0.4524],
+  },
+  Slackening {
+    seed: 280_944,
+    mains_hz: 50.0,
+    range: (758, 784),
+    pitches: (777.8896, 256.0066),
+    levels: [359.1815, 57_913.9439, 0.0, 4.0, 5.2277, 1.1214],
+  },
+  Slackening {
+    seed: 100_630,
+    mains_hz: 50.0,
+    range: (425, 1020),
+    pitches: (773.832, 251.3648),
+    levels: [106.3754, 10_310.3941, 0.0, 4.0, 7.0095, 0.4184],
+  },
+]
+
+test "an overtone isn't accepted because earlier sweeps canceled the check" {
+  wire = each(slackenings)
+  [signal_mv, decay_ms, second_overtone, third_overtone, hum_mv, noise_mv] = wire.levels
+  voice = Voice { signal_mv, decay_ms, second_overtone, third_overtone, hum_mv, noise_mv }
+  range = Band { low: wire.range.0 * 1000, high: wire.range.1 * 1000 }
+  var bench = Bench(range, wire.mains_hz, wire.seed)
+  expect bench.read(wire.pitches.0, voice).is_near(wire.pitches.0, 1.0)
+  expect bench.read(wire.pitches.1, voice).outcome is :rejected(_)
+}
+
 data Trial { first_hz: TrialHz, divisor: Divisor, drift: u8, levels: [u8; 5], seed: u16 }
 type TrialHz = Int where 450 <= it <= 1200
 type Divisor = Int where 1 <= it <= 3

@@ -49,19 +49,28 @@ pub fn narrow(range: Band, last_pitch: Pitch) -> Sweep {
 // nothing else were plucked. So the sweep goes on through a half and a third of the band, to wake
 // that wire's fundamental too. It runs downward, so that overtones start to fade first, and it
 // never passes a frequency twice, since a second pluck can cancel the first.
-pub fn Sweep.tones(self) -> List<Int> { @tones_from(1) }
+pub fn Sweep.tones(self) -> List<Int> { @band.tones(1, @step()) }
 
-// Only the tones below the band, which wake a fundamental and leave a note in the band alone.
-pub fn Sweep.undertones(self) -> List<Int> { @tones_from(2) }
+// The distance from each tone to the next. The smaller it is, the harder a wire is plucked.
+fn Sweep.step(self) -> Int { max((@band.high - @band.low).ceil_div(@kind.steps), 1) }
 
-fn Sweep.tones_from(self, first_divisor: Int) -> List<Int> {
+// The tones that check a pitch. They lie around a half and a third of it, so they wake a
+// fundamental and leave a note at that pitch alone. They pluck harder than the sweeps before them,
+// since a pluck that was no harder could just cancel what those left ringing.
+pub fn undertones(range: Band, pitch: Pitch) -> List<Int> {
+  require range.has(pitch)
+
+  around = narrow(range, pitch)
+  around.band.tones(2, min(around.step().ceil_div(2), full(range).step().ceil_div(3)))
+}
+
+fn Band.tones(self, first_divisor: Int, step: Int) -> List<Int> {
   require first_divisor >= 1
 
-  step = max((@band.high - @band.low).ceil_div(@kind.steps), 1)
-  var tones = List<Int>(), tone = Int(@band.high)
+  var tones = List<Int>(), tone = Int(@high)
   for divisor in first_divisor..=highest_overtone {
-    tone = min(tone, @band.high / divisor)
-    while tone >= @band.low / divisor {
+    tone = min(tone, @high / divisor)
+    while tone >= @low / divisor {
       tones.push(tone)
       tone -= step
     }

@@ -27,7 +27,16 @@ test "a sweep passes every pitch in its band, and a half and a third of it" (
   }
 }
 
-test "the undertones are a sweep's tones without its band" {
-  plan = narrow(range, 800_000)
-  expect plan.undertones() == plan.tones().filter(tone => not plan.band.has(tone))
+test "the undertones pass a half and a third of a pitch, more slowly than either sweep" (
+  gauge_range: Band,
+  percent: u8,
+) {
+  pitch = gauge_range.low + (gauge_range.high - gauge_range.low) * (percent % 101) / 100
+  tones = undertones(gauge_range, pitch)
+  expect tones.all(tone => tone < pitch * 52 / 100)
+
+  sweep_step = min(narrow(gauge_range, pitch).step(), full(gauge_range).step())
+  for fundamental in [pitch / 2, pitch / 3] {
+    expect tones.any(tone => 0 <= tone - fundamental < sweep_step.ceil_div(2))
+  }
 }

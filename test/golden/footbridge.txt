@@ -1,9 +1,9 @@
-Round 1, baseline: empty (835 ms)
+Round 1, baseline: empty (877 ms)
 gauge   pitch Hz  temp °C  strain µε  change µε  quality  sweep  status
-deck     915.310     12.0     2750.5        0.0      91%  full   ok
-soffit   809.976     12.0     2150.0        0.0      90%  full   ok
+deck     915.295     12.0     2750.4        0.0      89%  full   ok
+soffit   809.970     12.0     2150.0        0.0      90%  full   ok
 
-Round 2: crowd (729 ms)
+Round 2: crowd (749 ms)
 gauge   pitch Hz  temp °C  strain µε  change µε  quality  sweep        status
-deck     902.575     19.5     2690.5      -60.0      95%  narrow       ok
-soffit   845.384     19.5     2360.2     +210.2      89%  narrow+full  ok
+deck     902.568     19.5     2690.4      -60.0      97%  narrow       ok
+soffit   845.339     19.5     2359.9     +209.9      93%  narrow+full  ok
