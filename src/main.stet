@@ -3,6 +3,8 @@
 // Reads the simulated gauges that FILE describes, and prints a table for each round.
 import cli
 import io
+import ./board { Board }
+import ./reader { Channel }
 import ./report
 import ./site
 import ./survey
@@ -18,6 +20,10 @@ Options is cli.Cli { file as "FILE" }
 const exit_incomplete: u8 = 1
 const exit_bad_input: u8 = 2
 const exit_output_lost: u8 = 3
+
+// Nothing else switches gauges, drives the coil or takes an edge, so the claims of `Channel.read`
+// cover every crossing.
+claim never uses Board except [Channel.read, Board.thermistor]
 
 fn main() -> u8 {
   options = cli.read<Options>("vwire") catch e { return cli.report(e) }

@@ -138,18 +138,30 @@ spec fn has_only_fresh_edges() -> Bool {
     and (after Board.stop_coil returned _ { has_recovered() })
     and (after Board.select(_) returned _ { has_recovered() })
     and (after Board.pause(ticks) returned _ {
-      ticks < recovery_ticks or Board.clear_captures called
+      not outlasts_echo(ticks) or Board.clear_captures called
     })
 }
 
 spec fn has_recovered() -> Bool {
-  any Board.pause(ticks) returned _ { ticks >= recovery_ticks }
+  any Board.pause(ticks) returned _ { outlasts_echo(ticks) }
 }
+
+// It's 8 ms at 4 MHz, and is written out so that a slip in `recovery_ticks` can't change it.
+// simulation/rig.tests shows that the loudest echo is over by then.
+spec fn outlasts_echo(ticks: Int) -> Bool { ticks >= 32_000 }
 
 pub fn Channel.read(edit self) -> Reading {
   // Edges are read only from this gauge, and only once it's ringing freely.
   claim before Board.select(number) { number == old @number }
   claim before Board.next_capture { Board.select called and has_only_fresh_edges() }
+
+  // Only this gauge is plucked, and the coil is off again before the next one is selected.
+  claim before Board.select { Board.drive_coil never called }
+  claim before Board.drive_coil { Board.select called }
+  claim after Board.drive_coil returned _ { Board.stop_coil called }
+
+  // The next round reads the same gauge.
+  claim @number == old @number and @range == old @range
 
   // A gauge is dead only after a sweep of its whole range.
   claim if result.outcome is :rejected(_) {

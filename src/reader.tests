@@ -45,6 +45,18 @@ test "the coil's drive isn't mistaken for a wire" {
   expect read_once(0.0, clean) == Reading { sweeps: :full, outcome: :rejected(:silent) }
 }
 
+test "not one edge of the coil's drive is left when a gate opens" {
+  var rig = Rig.new(50.0, each(0..10))
+  rig.connect([Sensor { pitch_hz: 0.0, voice: clean }])
+  with Board = edit rig {
+    Board.select(0)
+    pluck([each(133_000, 800_000, 6_000_000)])
+    Board.clear_captures()
+    Board.pause(10 * ticks_per_ms)
+    expect Board.next_capture() == :empty
+  }
+}
+
 test "a loud gauge leaves nothing in the next one's reading" {
   var rig = Rig.new(50.0, 1)
   rig.connect([

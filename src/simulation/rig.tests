@@ -61,6 +61,30 @@ test "the previous gauge echoes after a switch" {
   expect rises_during(10).is_empty()
 }
 
+// The reader's claims count on this time. The wire has the strongest signal and the longest note
+// that a file can give it, and is driven at its pitch for longer than a reading's sweeps last.
+test "the loudest echo is over after 32,000 ticks" {
+  var rig = Rig.new(50.0, 1)
+  hz = each(400, 6000)
+  rig.connect([
+    Sensor { pitch_hz: F64(hz), voice: Voice { ..quiet, signal_mv: 1000.0, decay_ms: 60_000.0 } },
+    Sensor { pitch_hz: 0.0, voice: quiet },
+  ])
+
+  with Board = edit rig {
+    Board.select(0)
+    Board.drive_coil(hz * 1000)
+    Board.pause(3 * ticks_per_second)
+    Board.stop_coil()
+    Board.select(1)
+    expect not rises_during(1).is_empty()
+    Board.pause(32_000 - 2 * ticks_per_ms)  // 1 ms has passed, and pauses may run late.
+    Board.clear_captures()
+    Board.pause(10 * ticks_per_ms)
+    expect Board.next_capture() == :empty
+  }
+}
+
 test "a full queue reports an overrun until it's cleared" {
   pluck(0)
   Board.pause(30 * ticks_per_ms)
