@@ -1,14 +1,12 @@
 // The driver. It plucks one gauge through the board, and times its ringing.
 import ./board { Board, recovery_ticks }
-import ./note { GateTime, Note, Pulse, Rejection, gate_ticks }
+import ./gate { capture_gate }
+import ./note { Note, Rejection }
 import ./sweep { Band, Pitch, Sweep }
-import ./timer { Stopwatch, ticks_per_ms }
+import ./timer { ticks_per_ms }
 
 // How long the coil plays each tone of a sweep.
 const tone_ticks = ticks_per_ms
-
-// Short enough that the queue can't fill at the highest pitch, nor the timer wrap between counts.
-const poll_ticks = ticks_per_ms / 2
 
 // The most gates that are timed after one pluck.
 const max_gates = 5
@@ -27,35 +25,6 @@ fn pluck(tones: [Int]) {
 
   Board.stop_coil()
   Board.pause(recovery_ticks)
-}
-
-// Collects the pulses of one gate that opens now.
-fn capture_gate() -> List<Pulse> {
-  // The watch starts before the queue is cleared, so that every edge in the queue is later.
-  var watch = Stopwatch.start(Board.timer())
-  Board.clear_captures()
-
-  var pulses = List<Pulse>(), rise: GateTime? = none
-  loop {
-    capture = Board.next_capture()
-
-    // The timer is read second. An edge that came after its count would look almost a wrap old.
-    watch.advance(Board.timer())
-    match capture {
-      :rising(stamp) => {
-        time = watch.time_of(stamp)
-        if time > gate_ticks { return pulses }
-        rise = time
-      }
-      :falling(stamp) => {
-        time = watch.time_of(stamp)
-        if time > gate_ticks { return pulses }
-        if rise.take() is some(start) { pulses.push(Pulse { rise: start, fall: time }) }
-      }
-      :empty => if watch.elapsed > gate_ticks { return pulses } else { Board.pause(poll_ticks) }
-      :overrun => fail Rejection.overrun
-    }
-  }
 }
 
 fn time_gate(band: Band) -> Outcome {
