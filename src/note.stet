@@ -120,22 +120,32 @@ spec fn is_near_average(pulses: [Pulse], index: Int) -> Bool {
     <= total_time(pulses)
 }
 
+// Whether a pitch is the number of periods over their time, to the nearest millihertz. A second is
+// 8,000,000 half ticks.
+spec fn is_rate_of(millihertz: Int, pulses: [Pulse]) -> Bool {
+  error = millihertz * total_time(pulses) - (pulses.size - 1) * 8_000_000 * 1000
+  total_time(pulses) > 0 and 2 * error.abs() <= total_time(pulses)
+}
+
+// Whether these pulses are evidence of this note. They're even, they last for nearly all of the
+// gate's 100 ms, and their rate is its pitch.
+pub spec fn Note.is_heard_in(self, pulses: [Pulse]) -> Bool {
+  is_rate_of(@pitch, pulses) and is_steady(pulses) and total_time(pulses) >= 2 * 360_000
+}
+
 // Measures one gate's pulses, or fails with a Rejection. Uneven pulses are never dropped or
 // repaired, since a guess could miscount the periods.
 pub fn measure(pulses: [Pulse], band: Band) -> Note {
-  claim if succeeds { band.has(result.pitch) }
-
-  // The pitch is the number of periods over their time, to the nearest millihertz.
-  claim if succeeds {
-    error = result.pitch * total_time(pulses) - (pulses.size - 1) * 2 * ticks_per_second * 1000
-    total_time(pulses) > 0 and 2 * error.abs() <= total_time(pulses)
-  }
-
-  claim if succeeds { is_steady(pulses) }
+  claim if succeeds { band.has(result.pitch) and result.is_heard_in(pulses) }
 
   // No period is so long or so short that it could hide a missed pulse or a spurious one.
   claim if succeeds {
     every index in 1..pulses.size { is_near_average(pulses, index) }
+  }
+
+  // Mains hum is never heard as a note. No period of one is over 3 ms, and hum's are over 16.
+  claim if succeeds {
+    every index in 1..pulses.size { between(pulses, index - 1, index) <= 2 * 12_000 }
   }
 
   // Even pulses are never called inconsistent.

@@ -132,6 +132,11 @@ pub fn Channel.read(edit self) -> Reading {
   // The next round reads the same gauge.
   claim @number == old @number and @range == old @range
 
+  // A pitch comes from the pulses of one of this reading's gates, and never from memory.
+  claim if result.outcome is :heard(heard) {
+    any capture_gate returned pulses { heard.is_heard_in(pulses) }
+  }
+
   // A gauge is dead only after a sweep of its whole range.
   claim if result.outcome is :rejected(_) {
     any try_sweep(plan) returned _ { plan.kind == :full and plan.band == old @range }
