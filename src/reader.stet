@@ -15,8 +15,18 @@ pub type Outcome = heard(Note) | rejected(Rejection)
 
 fn Outcome.is_quiet(self) -> Bool { self is :rejected(:silent | :faded | :hum) }
 
+spec fn are_tones_held() -> Bool {
+  after Board.drive_coil returned _ {
+    any Board.pause(ticks) returned _ { ticks >= 4000 }
+  }
+}
+
 fn pluck(tones: [Int]) {
   claim Board.drive_coil.calls.map(call => call.args.millihertz) == tones
+
+  // Each tone is held for a millisecond.
+  claim before Board.drive_coil { are_tones_held() }
+  claim before Board.stop_coil { are_tones_held() }
 
   for tone in tones {
     Board.drive_coil(tone)
@@ -50,6 +60,9 @@ fn listen(band: Band) -> Outcome {
 }
 
 fn try_sweep(plan: Sweep) -> Outcome {
+  // It listens for the whole band that it plucked.
+  claim before note.measure(_, band) { band == plan.band }
+
   pluck(plan.tones())
   listen(plan.band)
 }
@@ -137,9 +150,25 @@ pub fn Channel.read(edit self) -> Reading {
     any capture_gate returned pulses { heard.is_heard_in(pulses) }
   }
 
-  // A gauge is dead only after a sweep of its whole range.
+  // A gauge is dead only after a sweep of its whole range, which the coil really played.
   claim if result.outcome is :rejected(_) {
-    any try_sweep(plan) returned _ { plan.kind == :full and plan.band == old @range }
+    (any try_sweep(plan) returned _ { plan.kind == :full and plan.band == old @range })
+      and any pluck(tones) returned _ { sweep.covers(tones, old @range, 120) }
+  }
+
+  // Every pluck is listened to, and a good note in the last gate is never thrown away.
+  claim after pluck returned _ { capture_gate called }
+  claim if (last capture_gate returned _) and last note.measure returned heard {
+    result.outcome == :heard(heard)
+  }
+
+  // If there's a last good pitch, the first sweep is a narrow one around it. No other is narrow.
+  claim before try_sweep(plan) {
+    if old @last_pitch is some(pitch) and try_sweep never called {
+      plan == sweep.narrow(old @range, pitch)
+    } else {
+      plan.kind == :full
+    }
   }
 
   // The next narrow sweep goes around the last good pitch.

@@ -43,13 +43,37 @@ pub fn narrow(range: Band, last_pitch: Pitch) -> Sweep {
   Sweep { kind: :narrow, band: Band { low, high } }
 }
 
+// Whether one of the tones is at this frequency, or less than `step` above it.
+spec fn passes(tones: [Int], millihertz: Int, step: Int) -> Bool {
+  any tone in tones { millihertz <= tone < millihertz + step }
+}
+
+// Whether the tones pass every frequency in this fraction of the band.
+spec fn crosses(tones: [Int], band: Band, divisor: Int, step: Int) -> Bool {
+  divisor > 0 and every millihertz in band.low / divisor..=band.high / divisor {
+    passes(tones, millihertz, step)
+  }
+}
+
+// Whether the tones pass every pitch in the band, and a half and a third of each, at the pace that
+// crosses the band in this many steps.
+pub spec fn covers(tones: [Int], band: Band, steps: Int) -> Bool {
+  steps > 0 and every divisor in 1..=3 {
+    crosses(tones, band, divisor, (band.high - band.low) / steps + 1)
+  }
+}
+
 // Returns the tones to play in turn, in millihertz.
 //
 // A slack wire may have only an overtone in the band, and would ring with a clean, wrong note if
 // nothing else were plucked. So the sweep goes on through a half and a third of the band, to wake
 // that wire's fundamental too. It runs downward, so that overtones start to fade first, and it
 // never passes a frequency twice, since a second pluck can cancel the first.
-pub fn Sweep.tones(self) -> List<Int> { @band.tones(1, @step()) }
+pub fn Sweep.tones(self) -> List<Int> {
+  claim covers(result, @band, if @kind == :full { 120 } else { 24 })
+
+  @band.tones(1, @step())
+}
 
 // The distance from each tone to the next. The smaller it is, the harder a wire is plucked.
 fn Sweep.step(self) -> Int { max((@band.high - @band.low).ceil_div(@kind.steps), 1) }
@@ -65,12 +89,19 @@ pub fn undertones(range: Band, pitch: Pitch) -> List<Int> {
 }
 
 fn Band.tones(self, first_divisor: Int, step: Int) -> List<Int> {
-  require first_divisor >= 1
+  require first_divisor >= 1, step >= 1
+  claim every divisor in first_divisor..=3 { crosses(result, self, divisor, step) }
 
   var tones = List<Int>(), tone = Int(@high)
   for divisor in first_divisor..=highest_overtone {
+    invariant every done in first_divisor..divisor { crosses(tones, self, done, step) }
+    invariant every millihertz in tone + 1..=@high / divisor { passes(tones, millihertz, step) }
+
     tone = min(tone, @high / divisor)
     while tone >= @low / divisor {
+      invariant every done in first_divisor..divisor { crosses(tones, self, done, step) }
+      invariant every millihertz in tone + 1..=@high / divisor { passes(tones, millihertz, step) }
+
       tones.push(tone)
       tone -= step
     }
