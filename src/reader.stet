@@ -71,6 +71,11 @@ fn try_sweep(plan: Sweep) -> Outcome {
 // the sweep has canceled what was left of an earlier pluck. So the check plucks only where a
 // fundamental would be, and listens again.
 fn search(range: Band) -> Outcome {
+  // What the check hears overrules the sweep, unless that's nothing but quiet or hum.
+  claim if last listen returned checked and checked is not :rejected(:silent | :faded | :hum) {
+    result == checked
+  }
+
   found = try_sweep(sweep.full(range))
   :heard(heard) = found else return found
   pluck(sweep.undertones(range, heard.pitch))
@@ -160,6 +165,11 @@ pub fn Channel.read(edit self) -> Reading {
   claim after pluck returned _ { capture_gate called }
   claim if (last capture_gate returned _) and last note.measure returned heard {
     result.outcome == :heard(heard)
+  }
+
+  // A pitch that a full sweep finds is checked by plucking where its fundamental would be.
+  claim after try_sweep(plan) returned :heard(found) {
+    plan.kind == :narrow or any pluck(tones) returned _ { sweep.probes_below(tones, found.pitch) }
   }
 
   // If there's a last good pitch, the first sweep is a narrow one around it. No other is narrow.

@@ -78,19 +78,34 @@ pub fn Sweep.tones(self) -> List<Int> {
 // The distance from each tone to the next. The smaller it is, the harder a wire is plucked.
 fn Sweep.step(self) -> Int { max((@band.high - @band.low).ceil_div(@kind.steps), 1) }
 
+// Whether the tones come within an 800th of a pitch of its half and its third, and stay well below
+// the pitch itself.
+pub spec fn probes_below(tones: [Int], pitch: Pitch) -> Bool {
+  passes(tones, pitch / 2, pitch / 800 + 2)
+    and passes(tones, pitch / 3, pitch / 800 + 2)
+    and every tone in tones { tone * 100 < pitch * 52 }
+}
+
 // The tones that check a pitch. They lie around a half and a third of it, so they wake a
 // fundamental and leave a note at that pitch alone. They pluck harder than the sweeps before them,
 // since a pluck that was no harder could just cancel what those left ringing.
 pub fn undertones(range: Band, pitch: Pitch) -> List<Int> {
   require range.has(pitch)
+  claim probes_below(result, pitch)
 
   around = narrow(range, pitch)
-  around.band.tones(2, min(around.step().ceil_div(2), full(range).step().ceil_div(3)))
+  step = min(around.step().ceil_div(2), full(range).step().ceil_div(3))
+  tones = around.band.tones(2, step)
+  prove step <= pitch / 800 + 2
+  prove crosses(tones, around.band, 2, step) and crosses(tones, around.band, 3, step)
+  prove passes(tones, pitch / 2, step) and passes(tones, pitch / 3, step)
+  tones
 }
 
 fn Band.tones(self, first_divisor: Int, step: Int) -> List<Int> {
   require first_divisor >= 1, step >= 1
   claim every divisor in first_divisor..=3 { crosses(result, self, divisor, step) }
+  claim every tone in result { tone <= @high / first_divisor }
 
   var tones = List<Int>(), tone = Int(@high)
   for divisor in first_divisor..=highest_overtone {
