@@ -69,6 +69,11 @@ fn fills_gate(pulses: [Pulse]) -> Bool {
 // Whether one kind of edge comes early and late in a pattern that repeats every `length` periods.
 // Averaging over the gate shows a pattern that's far weaker than the noise on one edge.
 fn has_pattern(pulses: [Pulse], length: Int, edge: fn(Pulse) -> Int) -> Bool {
+  require length == 2 or length == 3
+  claim every shortest: Size {
+    if is_regular(pulses, edge, shortest) { not result }
+  }
+
   periods = (pulses.size - 1) / length * length
   total = edge(pulses[periods]) - edge(pulses[0])
   for phase in 0..length {
@@ -133,6 +138,24 @@ pub spec fn Note.is_heard_in(self, pulses: [Pulse]) -> Bool {
   is_rate_of(@pitch, pulses) and is_steady(pulses) and total_time(pulses) >= 2 * 360_000
 }
 
+// Whether the time from each edge to the next of its kind is at most 1% over `shortest`.
+spec fn is_regular(pulses: [Pulse], edge: fn(Pulse) -> Int, shortest: Int) -> Bool {
+  every index in 0..pulses.size - 1 {
+    shortest <= edge(pulses[index + 1]) - edge(pulses[index]) <= shortest + shortest / 100
+  }
+}
+
+// Whether these pulses are steady, miss at most three periods of the gate, and come at a rate
+// that's in the band.
+spec fn is_full_note(pulses: [Pulse], band: Band) -> Bool {
+  periods = pulses.size - 1
+  is_steady(pulses)
+    and total_time(pulses) * (periods + 3) >= 2 * 400_000 * periods
+    and band.low * total_time(pulses)
+      <= periods * 8_000_000 * 1000
+      <= band.high * total_time(pulses)
+}
+
 // Measures one gate's pulses, or fails with a Rejection. Uneven pulses are never dropped or
 // repaired, since a guess could miscount the periods.
 pub fn measure(pulses: [Pulse], band: Band) -> Note {
@@ -150,6 +173,16 @@ pub fn measure(pulses: [Pulse], band: Band) -> Note {
 
   // Even pulses are never called inconsistent.
   claim if fails Rejection.unsteady { not is_steady(pulses) }
+
+  // A good note is always read, unless it's taken for an overtone. It never is if its periods are
+  // within 1% of each other.
+  claim if is_full_note(pulses, band) { succeeds or fails Rejection.overtone }
+  claim every shortest: Size {
+    if is_regular(pulses, pulse => pulse.rise, shortest)
+        and is_regular(pulses, pulse => pulse.fall, shortest) {
+      never fails Rejection.overtone
+    }
+  }
 
   if pulses.size < min_pulses { fail Rejection.silent }
 
