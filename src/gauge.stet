@@ -13,7 +13,28 @@ pub data Measurement {
 
 // A gauge that gave no strain while the bridge was unloaded never gets a baseline, since a later
 // one would hide the load that was on it then.
-pub type Gauge { channel: Channel, calibration: Calibration, pub readonly baseline: Microstrain? }
+pub type Gauge {
+  pub readonly channel: Channel,
+  pub readonly calibration: Calibration,
+  pub readonly baseline: Microstrain?,
+}
+
+// Whether all that's changed since `earlier` is the last good pitch.
+pub spec fn Gauge.is_same_as(self, earlier: Gauge) -> Bool {
+  @channel.number == earlier.channel.number
+    and @channel.range == earlier.channel.range
+    and @calibration == earlier.calibration
+    and @baseline == earlier.baseline
+}
+
+// Whether the change is the strain less this baseline, or is missing because one of those is.
+pub spec fn Measurement.is_from(self, baseline: Microstrain?) -> Bool {
+  if @strain is some(now) and baseline is some(unloaded) {
+    @change is some(change) and change == now - unloaded
+  } else {
+    @change is none
+  }
+}
 
 // Whether a measurement comes from a reading and a temperature that were taken in this call. It has
 // a strain exactly when it has both a good note and a temperature, and the strain is theirs.
@@ -30,8 +51,9 @@ spec fn is_measured_now(measurement: Measurement, calibration: Calibration) -> B
 // Takes a gauge's first measurement. The bridge has to be unloaded.
 pub fn Gauge.zero(take channel: Channel, calibration: Calibration) -> (Gauge, Measurement) {
   claim result.0.baseline == result.1.strain
-  claim result.0.calibration == calibration and is_measured_now(result.1, calibration)
-  claim result.1.change == if result.1.strain is none { none } else { some(Microstrain.units(0)) }
+  claim result.0.channel.number == channel.number and result.0.channel.range == channel.range
+  claim result.0.calibration == calibration
+  claim is_measured_now(result.1, calibration) and result.1.is_from(result.1.strain)
   claim if result.1.reading.outcome is :rejected(_) {
     result.1.strain is none and result.1.change is none
   }
@@ -43,8 +65,8 @@ pub fn Gauge.zero(take channel: Channel, calibration: Calibration) -> (Gauge, Me
 }
 
 pub fn Gauge.measure(edit self) -> Measurement {
-  claim @baseline == old @baseline and @calibration == old @calibration
-  claim is_measured_now(result, old @calibration)
+  claim @is_same_as(old self)
+  claim is_measured_now(result, @calibration) and result.is_from(@baseline)
 
   // The temperature is this gauge's, and not that of the one that was selected before it.
   claim before Board.thermistor {
@@ -54,12 +76,6 @@ pub fn Gauge.measure(edit self) -> Measurement {
   // There's a strain exactly when there's both a good note and a temperature to correct it with.
   claim (result.strain is not none)
     == (result.reading.outcome is :heard(_) and result.celsius is not none)
-
-  claim if result.strain is some(now) and @baseline is some(unloaded) {
-    result.change is some(change) and change == now - unloaded
-  } else {
-    result.change is none
-  }
 
   reading = @channel.read()
   celsius = thermistor.celsius(Board.thermistor())

@@ -140,6 +140,7 @@ spec fn outlasts_echo(ticks: Int) -> Bool { ticks >= 32_000 }
 pub fn Channel.read(edit self) -> Reading {
   // Edges are read only from this gauge, and only once it's ringing freely.
   claim before Board.select(number) { number == old @number }
+  claim Board.select.calls.size == 1
   claim before Board.next_capture { Board.select called and has_only_fresh_edges() }
 
   // Only this gauge is plucked, and the coil is off again before the next one is selected.

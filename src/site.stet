@@ -58,6 +58,11 @@ pub Mistake is Shown {
 
 // Fails with a json.Error or a Mistake.
 pub fn parse(source: [u8]) -> Site {
+  // A baseline is never taken under load.
+  claim if succeeds {
+    every _, load in result.rounds[0].load { load == 0.0 }
+  }
+
   site = json.decode_strict<Site>(source)
   var names = Set<Text>()
   for gauge in site.gauges {

@@ -3,29 +3,80 @@ import ./board { Board }
 import ./gauge { Gauge, Measurement }
 import ./reader { Channel }
 import ./simulation/rig { Rig }
-import ./site { Site }
+import ./site { Installation, Site }
 import ./timer { ticks_per_ms }
 
 // The measurements are in the order of the site's gauges. `ms` is the board's time.
 pub data RoundResult { number: Int, name: Text, measurements: List<Measurement>, ms: Int }
 
+spec fn is_set_up_for(gauge: Gauge, installation: Installation) -> Bool {
+  gauge.channel.range.low == installation.low_hz * 1000
+    and gauge.channel.range.high == installation.high_hz * 1000
+    and gauge.calibration.gauge_factor == installation.gauge_factor
+    and gauge.calibration.thermal_factor == installation.thermal_factor
+}
+
+fn zero_all(installations: [Installation]) -> (List<Gauge>, List<Measurement>) {
+  // Each gauge gets its own channel, range and factors, and its own first strain as its baseline.
+  claim result.0.size == installations.size and result.1.size == installations.size
+  claim every number, gauge in result.0 {
+    gauge.channel.number == number
+      and is_set_up_for(gauge, installations[number])
+      and gauge.baseline == result.1[number].strain
+  }
+
+  var gauges = List<Gauge>(), measurements = List<Measurement>()
+  for number, installation in installations {
+    channel = Channel.new(number, installation.range())
+    (gauge, measurement) = Gauge.zero(channel, installation.calibration())
+    gauges.push(gauge)
+    measurements.push(measurement)
+  }
+
+  (gauges, measurements)
+}
+
+spec fn are_same(gauges: [Gauge], earlier: [Gauge]) -> Bool {
+  gauges.size == earlier.size
+    and every number, gauge in gauges { gauge.is_same_as(earlier[number]) }
+}
+
+fn measure_all(edit gauges: List<Gauge>) -> List<Measurement> {
+  claim are_same(gauges, old gauges) and result.size == gauges.size
+
+  // The gauges are read in order, and each one's change is from its own baseline.
+  claim every number, measurement in result { measurement.is_from(gauges[number].baseline) }
+  claim Board.select.calls.map(call => call.args.channel)
+    == gauges.map(gauge => gauge.channel.number)
+
+  var measurements = List<Measurement>()
+  for edit gauge in gauges { measurements.push(gauge.measure()) }
+  measurements
+}
+
 // Passes each round's result to `handle` as soon as it's known.
 pub fn run<E>(site: Site, seed: Int, handle: fn(RoundResult) fails E) {
+  // The gauges are zeroed only in the first round, and those same gauges are measured in the rest.
+  claim before zero_all(installations) {
+    installations == site.gauges and Rig.connect.calls.size == 1
+  } except [handle]
+
+  claim before measure_all(gauges) {
+    last zero_all returned zeroed and are_same(gauges, zeroed.0)
+  } except [handle]
+
   var rig = Rig.new(F64(site.mains_hz), seed), gauges = List<Gauge>()
   for index, round in site.rounds {
+    invariant index == 0 or (last zero_all returned zeroed and are_same(gauges, zeroed.0))
+
     rig.connect(site.sensors(round))
     start = rig.now
     var measurements = List<Measurement>()
     with Board = edit rig {
       if index == 0 {
-        for number, installation in site.gauges {
-          channel = Channel.new(number, installation.range())
-          (zeroed, measurement) = Gauge.zero(channel, installation.calibration())
-          gauges.push(zeroed)
-          measurements.push(measurement)
-        }
+        (gauges, measurements) = zero_all(site.gauges)
       } else {
-        for edit zeroed in gauges { measurements.push(zeroed.measure()) }
+        measurements = measure_all(edit gauges)
       }
     }
 
