@@ -5,6 +5,7 @@ The spec is a short brief. These are the choices that the owner is likeliest to 
 - **What is the unloaded baseline?** Here it's the first round of each run, and nothing is saved between runs.
 - **Which strain is "temperature-corrected"?** Here it's the strain due to load, so the concrete's free expansion is taken out along with the wire's.
 - **How uneven may periods be?** Here every cycle has to fall within 5% of a period of where a steady note would put it.
+- **Which signals have to be read?** Here it's those in README.md's table, which was found by trying the reader. Others are read if they can be, and may be rejected.
 
 ## Rules that must always hold
 1. No reading contains a crossing that was captured while the coil was driven, or that came from the previous gauge.
@@ -13,6 +14,7 @@ The spec is a short brief. These are the choices that the owner is likeliest to 
 4. A note whose periods are inconsistent gives no strain value.
 5. Mains hum and overtones are never reported as a gauge's pitch.
 6. A change is measured only from the same gauge's unloaded reading, and temperature alone doesn't show up as a change.
+7. A wire whose signal is as good as README.md's table asks is never called dead.
 
 ## Other rules
 - A narrow sweep covers 3% to each side of the last good pitch, and accepts only a pitch in that band.

@@ -45,6 +45,15 @@ It's JSON, with `gauges`, `rounds` and an optional `mains_hz` of 50 (the default
 
 Strain is `gauge_factor × f²/1000 + thermal_factor × (°C − 20)`. That includes the wire's own tension, so it's the change that you compare with a load calculation.
 
+## Which signals have to be read
+A poor signal may be rejected, but one that's at least this good has to be read, to within 1 Hz. That's so in the first round and after any move of its pitch, provided that the pitch is at least 1 Hz inside the gauge's range. A wider range is swept faster, and so plucks more weakly.
+
+| `high_hz − low_hz`, up to | `signal_mv`, from | `decay_ms` | Each overtone, up to | `hum_mv`, up to | `noise_mv`, up to |
+|-|-|-|-|-|-|
+| 750 (the default) | 25 | 400 to 3000 | 0.15 | a tenth of the signal | 0.25 |
+| 2100 | 30 | 500 to 3000 | 0.1 | a fifteenth of it | 0.2 |
+| 5600 | 100 | 500 to 3000 | 0.05 | a fiftieth of it | 0.3 |
+
 ## How it's built
 src/reader.stet is the driver. It sees only the port in src/board.stet: a multiplexer, a coil, a 16-bit timer at 4 MHz, a queue of 32 captured edges and a thermistor. src/simulation/ implements that port, by driving a model of each wire sample by sample. src/note.stet turns edges into a pitch, or rejects them.
 

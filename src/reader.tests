@@ -239,7 +239,8 @@ data Trial { first_hz: TrialHz, divisor: Divisor, drift: u8, levels: [u8; 5], se
 type TrialHz = Int where 450 <= it <= 1200
 type Divisor = Int where 1 <= it <= 3
 
-// The wire's pitch moves a little, or drops so that an overtone takes its place.
+// The wire's pitch moves a little, or drops so that an overtone takes its place. Most of these
+// signals may be rejected. `Promise`, below, says which may not.
 test "whatever the signal, a pitch that's reported is the wire's own" (trial: Trial) {
   levels = trial.levels.map(level => F64(level) / 255.0)
   voice = Voice {
@@ -256,5 +257,103 @@ test "whatever the signal, a pitch that's reported is the wire's own" (trial: Tr
   for hz in [first_hz, second_hz] {
     reading = bench.read(hz, voice)
     expect reading.outcome is :rejected(_) or reading.is_near(hz, 2.0)
+  }
+}
+
+// Any gauge that a file can describe, with a pitch that's at least 1 Hz inside its range.
+data Setup { low: u8, width: u8, place: u8, is_60_hz: Bool, seed: u16 }
+
+// A level of 0 gives `from`, and 255 gives `to`. Each step multiplies by the same factor.
+fn scaled(level: u8, from: F64, to: F64) -> F64 {
+  (from * (to / from).pow(F64(level) / 255.0)).clamp(min(from, to), max(from, to))
+}
+
+fn Setup.bench(self, widest_hz: Int) -> Bench {
+  width = scaled(@width, F64(widest_hz), 3.0).to_int_clamped(3, widest_hz)
+  low = scaled(@low, 400.0, F64(6000 - width)).to_int_clamped(400, 6000 - width)
+  range = Band { low: low * 1000, high: (low + width) * 1000 }
+  Bench(range, if @is_60_hz { 60.0 } else { 50.0 }, @seed)
+}
+
+// The lowest and highest pitches that are 1 Hz inside the range.
+fn Bench.inside(self) -> (F64, F64) {
+  (F64(@channel.range.low) / 1000.0 + 1.0, F64(@channel.range.high) / 1000.0 - 1.0)
+}
+
+// Up to 5% to either side, which is sometimes past the end of a narrow sweep.
+fn drifted(hz: F64, drift: u8) -> F64 { hz * scaled(drift, 0.95, 1.05) }
+
+// A miscounted period would be an error of 10 Hz, and an overtone one of hundreds.
+test "in any range and at any level, a pitch that's reported is the wire's own" (
+  setup: Setup,
+  divisor: Divisor,
+  drift: u8,
+  levels: [u8; 6],
+) {
+  signal_mv = scaled(levels[0], 1000.0, 1.0)
+  voice = Voice {
+    signal_mv,
+    decay_ms: scaled(levels[1], 60_000.0, 20.0),
+    second_overtone: 4.0 * F64(levels[2]) / 255.0,
+    third_overtone: 4.0 * F64(levels[3]) / 255.0,
+    hum_mv: scaled(levels[4], 0.1, 100.0),
+    noise_mv: scaled(levels[5], 0.01, 5.0),
+  }
+
+  var bench = setup.bench(5600)
+  (lowest, highest) = bench.inside()
+  first_hz = scaled(setup.place, lowest, highest)
+  for hz in [first_hz, drifted(first_hz, drift) / F64(divisor)] {
+    reading = bench.read(hz, voice)
+    expect reading.outcome is :rejected(_) or reading.is_near(hz, 5.0)
+  }
+}
+
+// The poorest signals that have to be read, as in README.md. A wider range is swept faster, and so
+// plucks more weakly. The signal and the noise are in millivolts, and hum is a share of the signal.
+table Promise | span_hz: Int | signal: F64 | decay_ms: F64 | overtone: F64 | hum: F64 | noise: F64 {
+  usual       | 750          | 25.0        | 400.0         | 0.15          | 0.1      | 0.25
+  wide        | 2100         | 30.0        | 500.0         | 0.1           | 0.0667   | 0.2
+  widest      | 5600         | 100.0       | 500.0         | 0.05          | 0.02     | 0.3
+}
+
+// Each level goes from the poorest that's promised, at 0, to the best. A note that lasts over 3 s
+// isn't promised, since overtones that an earlier sweep woke can then outlast the reader.
+fn Promise.voice(self, levels: [u8; 6]) -> Voice {
+  left = levels.map(level => 1.0 - F64(level) / 255.0)
+  signal_mv = scaled(levels[0], @signal, 1000.0)
+  Voice {
+    signal_mv,
+    decay_ms: scaled(levels[1], @decay_ms, 3000.0),
+    second_overtone: @overtone * left[2],
+    third_overtone: @overtone * left[3],
+    hum_mv: signal_mv * @hum * left[4],
+    noise_mv: @noise * left[5],
+  }
+}
+
+test "a signal that's good enough is always read, however its pitch moves" (
+  promise: Promise,
+  setup: Setup,
+  drift: u8,
+  next_place: u8,
+  levels: [u8; 6],
+) {
+  var bench = setup.bench(promise.span_hz)
+  (lowest, highest) = bench.inside()
+  first_hz = scaled(setup.place, lowest, highest)
+  near_hz = drifted(first_hz, drift).clamp(lowest, highest)
+  for hz in [first_hz, near_hz, scaled(next_place, lowest, highest)] {
+    expect bench.read(hz, promise.voice(levels)).is_near(hz, 1.0)
+  }
+}
+
+test "the poorest signal that's promised is read at each end of its range" {
+  promise = each(Promise.all)
+  setup = Setup { low: each<u8>(0, 255), width: 0, place: 0, is_60_hz: each(false, true), seed: 1 }
+  var bench = setup.bench(promise.span_hz)
+  (lowest, highest) = bench.inside()
+  for hz in [lowest, lowest, highest, highest] {
+    expect bench.read(hz, promise.voice([0; 6])).is_near(hz, 1.0)
   }
 }
