@@ -95,6 +95,11 @@ test "an uneven note that dies away isn't blamed on hum" {
   expect read_once(500.0, voice).outcome == :rejected(:unsteady)
 }
 
+// It reads a little low, since a fading note takes ever longer to pass the comparator's threshold.
+test "a short note is read, though it has died away by the time that it's checked" {
+  expect read_once(500.0, Voice { ..clean, decay_ms: 70.0 }).is_near(500.0, 0.5)
+}
+
 test "a flood of crossings is no reading" {
   expect read_once(800.0, Voice { noise_mv: 500.0 }).outcome == :rejected(:overrun)
 }
