@@ -114,6 +114,7 @@ pub fn capture_gate() -> List<Pulse> {
 
   var pulses = List<Pulse>(), rise: GateTime? = none
   loop {
+    // The watch shows the true time of the latest count, and the captures so far have been paired.
     invariant Board.timer.calls.size == Board.next_capture.calls.size + 1
     invariant not Board.next_capture returned :overrun
     invariant Board.timer.calls[Board.next_capture.calls.size].result == some(watch.count)

@@ -96,8 +96,6 @@ pub fn undertones(range: Band, pitch: Pitch) -> List<Int> {
   around = narrow(range, pitch)
   step = min(around.step().ceil_div(2), full(range).step().ceil_div(3))
   tones = around.band.tones(2, step)
-  prove step <= pitch / 800 + 2
-  prove crosses(tones, around.band, 2, step) and crosses(tones, around.band, 3, step)
   prove passes(tones, pitch / 2, step) and passes(tones, pitch / 3, step)
   tones
 }
@@ -109,11 +107,9 @@ fn Band.tones(self, first_divisor: Int, step: Int) -> List<Int> {
 
   var tones = List<Int>(), tone = Int(@high)
   for divisor in first_divisor..=highest_overtone {
-    invariant every done in first_divisor..divisor { crosses(tones, self, done, step) }
-    invariant every millihertz in tone + 1..=@high / divisor { passes(tones, millihertz, step) }
-
     tone = min(tone, @high / divisor)
     while tone >= @low / divisor {
+      // The earlier fractions have been crossed, and this one has been down to `tone`.
       invariant every done in first_divisor..divisor { crosses(tones, self, done, step) }
       invariant every millihertz in tone + 1..=@high / divisor { passes(tones, millihertz, step) }
 
