@@ -71,10 +71,7 @@ fn try_sweep(plan: Sweep) -> Outcome {
 // the sweep has canceled what was left of an earlier pluck. So the check plucks only where a
 // fundamental would be, and listens again.
 fn search(range: Band) -> Outcome {
-  // What the check hears overrules the sweep, unless that's nothing but quiet or hum.
-  claim if last listen returned checked and checked is not :rejected(:silent | :faded | :hum) {
-    result == checked
-  }
+  claim before note.measure(_, band) { band == range }
 
   found = try_sweep(sweep.full(range))
   :heard(heard) = found else return found
@@ -162,8 +159,9 @@ pub fn Channel.read(edit self) -> Reading {
       and any pluck(tones) returned _ { sweep.covers(tones, old @range, 120) }
   }
 
-  // Every pluck is listened to, and a good note in the last gate is never thrown away.
+  // Every pluck is listened to and every gate is measured. A note in the last one is never lost.
   claim after pluck returned _ { capture_gate called }
+  claim after capture_gate returned pulses { note.measure(pulses) called }
   claim if (last capture_gate returned _) and last note.measure returned heard {
     result.outcome == :heard(heard)
   }
@@ -171,6 +169,11 @@ pub fn Channel.read(edit self) -> Reading {
   // A pitch that a full sweep finds is checked by plucking where its fundamental would be.
   claim after try_sweep(plan) returned :heard(found) {
     plan.kind == :narrow or any pluck(tones) returned _ { sweep.probes_below(tones, found.pitch) }
+  }
+
+  // What the check hears overrules the sweep, unless that's nothing but quiet or hum.
+  claim if last listen returned checked and checked is not :rejected(:silent | :faded | :hum) {
+    result.outcome == checked
   }
 
   // If there's a last good pitch, the first sweep is a narrow one around it. No other is narrow.
