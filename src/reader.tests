@@ -100,6 +100,15 @@ test "a short note is read, though it has died away by the time that it's checke
   expect read_once(500.0, Voice { ..clean, decay_ms: 70.0 }).is_near(500.0, 0.5)
 }
 
+// The crests of each note only just reach the comparator's threshold, and an odd multiple of its
+// pitch is a few hundred hertz from the simulation's sample rate.
+test "a barely audible note isn't read as a much lower one" {
+  (hz, signal_mv, decay_ms) = each((5912.3, 2.16, 60_000.0), (19_850.0, 704.0, 3000.0))
+  var bench = Bench(if hz < 6000.0 { widest_range } else { usual_range })
+  reading = bench.read(hz, Voice { ..clean, signal_mv, decay_ms })
+  expect reading.outcome is :rejected(_) or reading.is_near(hz, 5.0)
+}
+
 test "a flood of crossings is no reading" {
   expect read_once(800.0, Voice { noise_mv: 500.0 }).outcome == :rejected(:overrun)
 }
