@@ -16,9 +16,9 @@ fn test_rig() -> Rig {
 
 with Board = test_rig()
 
-fn pluck(channel: Size) {
+fn pluck(channel: Size, hz: Int = 800) {
   Board.select(channel)
-  Board.drive_coil(800_000)
+  Board.drive_coil(hz * 1000)
   Board.pause(10 * ticks_per_ms)
   Board.stop_coil()
 }
@@ -42,6 +42,29 @@ test "a ringing wire's edges are a period apart" {
   stamps = rises_during(18)
   expect stamps.size >= 14
   for i in 1..stamps.size { expect 4999 <= stamps[i] -% stamps[i - 1] <= 5001 }
+}
+
+type AudibleHz = Int where 400 <= it <= 20_000
+
+// A cycle that was skipped near the end could make the note pass for a lower one.
+test "a fading note gives an edge in every cycle, until it gives none" (hz: AudibleHz) {
+  var rig = Rig.new(50.0, 1)
+  rig.connect([Sensor { pitch_hz: F64(hz), voice: Voice { ..quiet, signal_mv: 1.3 } }])
+  var stamps = List<u16>()
+  with Board = edit rig {
+    pluck(0, hz)
+    Board.pause(recovery_ticks)
+    Board.clear_captures()
+    for _ in 0..samples_per_second / 5 {
+      if Board.next_capture() is :rising(stamp) { stamps.push(stamp) }
+    }
+
+    expect rises_during(5).is_empty()
+  }
+
+  period = ticks_per_second / hz
+  for i in 1..stamps.size { expect Int(stamps[i] -% stamps[i - 1]) < period * 3 / 2 }
+  expect stamps.size >= hz / 10  // It lasts for about 120 ms.
 }
 
 test "the coil's drive is captured, and echoes until the amplifier has recovered" {
