@@ -31,6 +31,9 @@ pub inline fn Oscillator.step(edit self, push: F64 = 0.0) -> F64 {
   @im
 }
 
+// What the next `step` will return. A push takes one more sample to show.
+inline fn Oscillator.upcoming(self) -> F64 { @re * @turn_im + @im * @turn_re }
+
 // A fading wave would otherwise end in subnormal floats, which are very slow.
 pub fn Oscillator.stop_if_faint(edit self) {
   if @re.abs() + @im.abs() < 1.0e-9 { (@re, @im) = (0.0, 0.0) }
@@ -75,9 +78,26 @@ pub fn Wire.at_rest(pitch_hz: F64, voice: Voice) -> Wire {
 
 // Moves on by one sample under the coil's force, from -1 to 1, and returns the pickup's millivolts.
 pub inline fn Wire.step(edit self, force: F64) -> F64 {
-  var millivolts = 0.0
-  for edit mode in @modes { millivolts += mode.oscillator.step(force * mode.gain) }
-  millivolts
+  var before = 0.0, now = 0.0, after = 0.0
+  for edit mode in @modes {
+    before += mode.oscillator.im
+    now += mode.oscillator.step(force * mode.gain)
+    after += mode.oscillator.upcoming()
+  }
+
+  crest(before, now, after) else now
+}
+
+// If `now` is the sample nearest to a crest or a trough, returns the height of the sine wave
+// through these three samples. A real comparator sees every crest. One that saw only the samples
+// would miss those of a faint note in a steady rhythm, which sounds like a much lower note.
+inline fn crest(before: F64, now: F64, after: F64) -> F64? {
+  if not (before.abs() <= now.abs() and after.abs() < now.abs()) { return none }
+  cosine = (before + after) / (2.0 * now)  // of the angle from one sample to the next
+  sine_squared = 1.0 - cosine * cosine
+  if sine_squared <= 0.0 { return none }  // The wave is flat, to within rounding.
+  slope = (after - before) / (2.0 * now)
+  now * (1.0 + slope * slope / sine_squared).sqrt()
 }
 
 pub fn Wire.fundamental(self) -> Oscillator { @modes[0].oscillator }
