@@ -249,6 +249,30 @@ test "an overtone isn't accepted because earlier sweeps canceled the check" {
   expect bench.read(wire.pitches.1, voice).outcome is :rejected(_)
 }
 
+// A signal that README.md says has to be read, on a wire whose pitch moves past a narrow sweep.
+data Jump { seed: Int, mains_hz: F64 = 50.0, range: (Int, Int), pitches: (F64, F64), voice: Voice }
+
+fn Jump.is_read(self) -> Bool {
+  range = Band { low: @range.0 * 1000, high: @range.1 * 1000 }
+  var bench = Bench(range, @mains_hz, @seed)
+  _ = bench.read(@pitches.0, @voice)
+  bench.read(@pitches.1, @voice).is_near(@pitches.1, 1.0)
+}
+
+const lingering = Voice {
+  ..clean,
+  signal_mv: 25.0,
+  decay_ms: 1200.0,
+  second_overtone: 0.15,
+  third_overtone: 0.15,
+}
+
+// The sweeps leave a weak fundamental, and the check's tones cancel that, though they're far below.
+test "an overtone isn't accepted because the check canceled the fundamental" {
+  (seed, hz) = each((59_933, 443.2), (203_911, 441.8))
+  expect Jump { seed, range: (400, 1150), pitches: (422.6, hz), voice: lingering }.is_read()
+}
+
 data Trial { first_hz: TrialHz, divisor: Divisor, drift: u8, levels: [u8; 5], seed: u16 }
 type TrialHz = Int where 450 <= it <= 1200
 type Divisor = Int where 1 <= it <= 3
