@@ -134,6 +134,11 @@ spec fn has_recovered() -> Bool {
 // simulation/rig.tests shows that the loudest echo is over by then.
 spec fn outlasts_echo(ticks: Int) -> Bool { ticks >= 32_000 }
 
+// Whether a note is within 1% of another's pitch.
+spec fn is_near(heard: Note, found: Note) -> Bool {
+  99 * found.pitch <= 100 * heard.pitch <= 101 * found.pitch
+}
+
 pub fn Channel.read(edit self) -> Reading {
   // Edges are read only from this gauge, and only once it's ringing freely.
   claim before Board.select(number) { number == old @number }
@@ -169,6 +174,12 @@ pub fn Channel.read(edit self) -> Reading {
   // A pitch that a full sweep finds is checked by plucking where its fundamental would be.
   claim after try_sweep(plan) returned :heard(found) {
     plan.kind == :narrow or any pluck(tones) returned _ { sweep.probes_below(tones, found.pitch) }
+  }
+
+  // The pitch that's reported after a full sweep is one of those, and never a note that turned up
+  // only during a check.
+  claim if result.sweeps != :narrow and result.outcome is :heard(heard) {
+    any try_sweep(plan) returned :heard(found) { plan.kind == :full and is_near(heard, found) }
   }
 
   // What the check hears overrules the sweep, unless that's nothing but quiet or hum.
