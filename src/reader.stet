@@ -67,6 +67,11 @@ fn try_sweep(plan: Sweep) -> Outcome {
   listen(plan.band)
 }
 
+// No reading is out by 1%, and no two modes of a wire are that close.
+fn is_same_note(again: Note, first: Note) -> Bool {
+  (again.pitch - first.pitch).abs() * 100 <= first.pitch
+}
+
 // A full sweep, and then a check of what it found. An overtone can hide its fundamental, as when
 // the sweep has canceled what was left of an earlier pluck. So the check plucks only where a
 // fundamental would be, and listens again.
@@ -79,7 +84,12 @@ fn search(range: Band) -> Outcome {
   checked = listen(range)
 
   // If the wire has gone quiet by now, the check woke nothing.
-  if checked.is_quiet() { found } else { checked }
+  if checked.is_quiet() { return found }
+  :heard(again) = checked else return checked
+
+  // Of two different notes, either may be the overtone, since the check's tones can also cancel a
+  // weak fundamental.
+  if is_same_note(again, heard) { checked } else { :rejected(:overtone) }
 }
 
 // What the reader remembers of a gauge from one round to the next.
@@ -139,6 +149,13 @@ spec fn is_near(heard: Note, found: Note) -> Bool {
   99 * found.pitch <= 100 * heard.pitch <= 101 * found.pitch
 }
 
+// Whether the latest sweep found one note, and its check heard another.
+spec fn has_heard_two_notes() -> Bool {
+  last try_sweep returned :heard(found)
+    and last listen returned :heard(again)
+    and not is_near(again, found)
+}
+
 pub fn Channel.read(edit self) -> Reading {
   // Edges are read only from this gauge, and only once it's ringing freely.
   claim before Board.select(number) { number == old @number }
@@ -164,12 +181,14 @@ pub fn Channel.read(edit self) -> Reading {
       and any pluck(tones) returned _ { sweep.covers(tones, old @range, 120) }
   }
 
-  // Every pluck is listened to and every gate is measured. A note in the last one is never lost.
+  // Every pluck is listened to and every gate is measured. A note in the last one is lost only if
+  // it isn't the note that the sweep found.
   claim after pluck returned _ { capture_gate called }
   claim after capture_gate returned pulses { note.measure(pulses) called }
-  claim if (last capture_gate returned _) and last note.measure returned heard {
-    result.outcome == :heard(heard)
-  }
+  claim has_heard_two_notes()
+    or if (last capture_gate returned _) and last note.measure returned heard {
+      result.outcome == :heard(heard)
+    }
 
   // A pitch that a full sweep finds is checked by plucking where its fundamental would be.
   claim after try_sweep(plan) returned :heard(found) {
@@ -182,10 +201,13 @@ pub fn Channel.read(edit self) -> Reading {
     any try_sweep(plan) returned :heard(found) { plan.kind == :full and is_near(heard, found) }
   }
 
-  // What the check hears overrules the sweep, unless that's nothing but quiet or hum.
-  claim if last listen returned checked and checked is not :rejected(:silent | :faded | :hum) {
-    result.outcome == checked
+  // A check that fails overrules the sweep, unless it hears nothing but quiet or hum.
+  claim if last listen returned :rejected(reason) and reason is not :silent | :faded | :hum {
+    result.outcome == :rejected(reason)
   }
+
+  // So does one that hears another note.
+  claim if has_heard_two_notes() { result.outcome == :rejected(:overtone) }
 
   // If there's a last good pitch, the first sweep is a narrow one around it. No other is narrow.
   claim before try_sweep(plan) {
