@@ -273,6 +273,14 @@ test "an overtone isn't accepted because the check canceled the fundamental" {
   expect Jump { seed, range: (400, 1150), pitches: (422.6, hz), voice: lingering }.is_read()
 }
 
+// A note that's nearly down to the comparator's threshold takes ever longer to pass it, and so
+// seems low.
+test "a good reading isn't spoiled by a check that leaves the note faint" {
+  voice = Voice { ..clean, second_overtone: 0.1, third_overtone: 0.1 }
+  (seed, hz) = each((2021, 726.2), (16_106, 728.4))
+  expect Jump { seed, range: (615, 2715), pitches: (703.5, hz), voice }.is_read()
+}
+
 data Trial { first_hz: TrialHz, divisor: Divisor, drift: u8, levels: [u8; 5], seed: u16 }
 type TrialHz = Int where 450 <= it <= 1200
 type Divisor = Int where 1 <= it <= 3
