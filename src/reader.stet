@@ -78,6 +78,11 @@ fn is_same_note(again: Note, first: Note) -> Bool {
 fn search(range: Band) -> Outcome {
   claim before note.measure(_, band) { band == range }
 
+  // Checking a note never makes it worse: no gate of the search was more even than its answer.
+  claim if result is :heard(kept) {
+    every note.measure returned heard { heard.quality <= kept.quality }
+  }
+
   found = try_sweep(sweep.full(range))
   :heard(heard) = found else return found
   pluck(sweep.undertones(range, heard.pitch))
