@@ -8,13 +8,13 @@ Reads the vibrating wire strain gauges of a simulated bridge. For each gauge it 
 ```
 Round 1, baseline: empty (877 ms)
 gauge   pitch Hz  temp °C  strain µε  change µε  quality  sweep  status
-deck     915.295     12.0     2750.4        0.0      89%  full   ok
-soffit   809.970     12.0     2150.0        0.0      90%  full   ok
+deck     915.295     12.0     2750.4        0.0      92%  full   ok
+soffit   809.982     12.0     2150.1        0.0      94%  full   ok
 
 Round 2: crowd (749 ms)
 gauge   pitch Hz  temp °C  strain µε  change µε  quality  sweep        status
 deck     902.568     19.5     2690.4      -60.0      97%  narrow       ok
-soffit   845.339     19.5     2359.9     +209.9      93%  narrow+full  ok
+soffit   845.344     19.5     2360.0     +209.9      93%  narrow+full  ok
 ```
 
 The time of a round is the simulated board's. Quality is 100% for perfectly even cycles, and 0% for the most uneven that are accepted. A typical reading is within 0.1 Hz, and a poor signal can put one out by 2 Hz or so.

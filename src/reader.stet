@@ -94,7 +94,8 @@ fn search(range: Band) -> Outcome {
 
   // Of two different notes, either may be the overtone, since the check's tones can also cancel a
   // weak fundamental.
-  if is_same_note(again, heard) { checked } else { :rejected(:overtone) }
+  if not is_same_note(again, heard) { return :rejected(:overtone) }
+  if again.quality > heard.quality { checked } else { found }
 }
 
 // What the reader remembers of a gauge from one round to the next.
@@ -186,13 +187,13 @@ pub fn Channel.read(edit self) -> Reading {
       and any pluck(tones) returned _ { sweep.covers(tones, old @range, 120) }
   }
 
-  // Every pluck is listened to and every gate is measured. A note in the last one is lost only if
-  // it isn't the note that the sweep found.
+  // Every pluck is listened to and every gate is measured. If the last one gave a note, there's
+  // a reading that's at least as even, unless that isn't the note that the sweep found.
   claim after pluck returned _ { capture_gate called }
   claim after capture_gate returned pulses { note.measure(pulses) called }
   claim has_heard_two_notes()
     or if (last capture_gate returned _) and last note.measure returned heard {
-      result.outcome == :heard(heard)
+      result.outcome is :heard(kept) and kept.quality >= heard.quality
     }
 
   // A pitch that a full sweep finds is checked by plucking where its fundamental would be.
