@@ -281,6 +281,19 @@ test "a good reading isn't spoiled by a check that leaves the note faint" {
   expect Jump { seed, range: (615, 2715), pitches: (703.5, hz), voice }.is_read()
 }
 
+// The narrow sweep plucks this wire's second mode as well as its fundamental. Each of the next two
+// sweeps then weakens the fundamental, until hum and overtones make it uneven.
+test "a healthy gauge isn't dead because two sweeps in a row were partly canceled" {
+  (seed, pitches) = each((887, (955.1, 479.8)), (1271, (842.4, 417.8)))
+  voice = Voice { decay_ms: 3000.0, second_overtone: 0.1 }
+  expect Jump { seed, mains_hz: 60.0, range: (400, 2500), pitches, voice }.is_read()
+}
+
+test "a healthy gauge isn't read from the little that a canceled sweep leaves" {
+  voice = Voice { ..clean, signal_mv: 100.0, second_overtone: 0.05, third_overtone: 0.05 }
+  expect Jump { seed: 180_627, range: (400, 6000), pitches: (1209.9, 1247.6), voice }.is_read()
+}
+
 data Trial { first_hz: TrialHz, divisor: Divisor, drift: u8, levels: [u8; 5], seed: u16 }
 type TrialHz = Int where 450 <= it <= 1200
 type Divisor = Int where 1 <= it <= 3
