@@ -215,6 +215,18 @@ pub fn Channel.read(edit self) -> Reading {
   // So does one that hears another note.
   claim if has_heard_two_notes() { result.outcome == :rejected(:overtone) }
 
+  // A sweep of a ringing wire may be partly canceled. So after a narrow sweep, it takes more than
+  // one search to call a gauge dead or to settle for a poor note, and the best note is kept.
+  claim if result.sweeps == :narrow_then_full and search.calls.size < 2 {
+    result.outcome is :heard(kept) and kept.quality >= 80
+  }
+
+  claim every search returned found {
+    if found is :heard(heard) {
+      result.outcome is :heard(kept) and kept.quality >= heard.quality
+    }
+  }
+
   // If there's a last good pitch, the first sweep is a narrow one around it. No other is narrow.
   claim before try_sweep(plan) {
     if old @last_pitch is some(pitch) and try_sweep never called {
