@@ -68,6 +68,9 @@ pub fn Gauge.measure(edit self) -> Measurement {
   claim @is_same_as(old self)
   claim is_measured_now(result, @calibration) and result.is_from(@baseline)
 
+  // It reads this gauge and no other.
+  claim Board.select.calls.map(call => call.args.channel) == [old @channel.number]
+
   // The temperature is this gauge's, and not that of the one that was selected before it.
   claim before Board.thermistor {
     last Board.select(number) returned _ and number == old @channel.number

@@ -11,9 +11,27 @@ const tone_ticks = ticks_per_ms
 // The most gates that are timed after one pluck.
 const max_gates = 5
 
+// The most full sweeps in one reading. For the poorest signal that has to be read, each one after
+// the second makes a dead gauge about 30 times rarer.
+const max_searches = 5
+
+// A note that's less even than this may be all that's left of two plucks that canceled.
+const clear_quality = 80
+
 pub type Outcome = heard(Note) | rejected(Rejection)
 
 fn Outcome.is_quiet(self) -> Bool { self is :rejected(:silent | :faded | :hum) }
+
+// The better of this outcome and a later one. A note beats a rejection, and any reason says more
+// than quiet does.
+fn Outcome.or_better(self, later: Outcome) -> Outcome {
+  is_better = match self {
+    :heard(kept) => later is :heard(heard) and heard.quality > kept.quality
+    :rejected(_) => not later.is_quiet()
+  }
+
+  if is_better { later } else { self }
+}
 
 spec fn are_tones_held() -> Bool {
   after Board.drive_coil returned _ {
@@ -72,11 +90,58 @@ fn is_same_note(again: Note, first: Note) -> Bool {
   (again.pitch - first.pitch).abs() * 100 <= first.pitch
 }
 
+// Whether a note is within 1% of another's pitch.
+spec fn is_near(heard: Note, found: Note) -> Bool {
+  99 * found.pitch <= 100 * heard.pitch <= 101 * found.pitch
+}
+
+spec fn was_captured(heard: Note) -> Bool {
+  any capture_gate returned pulses { heard.is_heard_in(pulses) }
+}
+
+spec fn was_found_by_full_sweep(heard: Note) -> Bool {
+  any try_sweep(plan) returned :heard(found) { plan.kind == :full and is_near(heard, found) }
+}
+
+spec fn are_finds_checked() -> Bool {
+  after try_sweep(plan) returned :heard(found) {
+    plan.kind == :narrow or any pluck(tones) returned _ { sweep.probes_below(tones, found.pitch) }
+  }
+}
+
+// Whether the latest sweep found one note, and its check heard another.
+spec fn has_heard_two_notes() -> Bool {
+  last try_sweep returned :heard(found)
+    and last listen returned :heard(again)
+    and not is_near(again, found)
+}
+
+// Whether, if the latest gate gave a note, this outcome is a note that's at least as even.
+spec fn keeps_last_gate(outcome: Outcome) -> Bool {
+  if (last capture_gate returned _) and last note.measure returned heard {
+    outcome is :heard(kept) and kept.quality >= heard.quality
+  }
+}
+
 // A full sweep, and then a check of what it found. An overtone can hide its fundamental, as when
 // the sweep has canceled what was left of an earlier pluck. So the check plucks only where a
 // fundamental would be, and listens again.
 fn search(range: Band) -> Outcome {
   claim before note.measure(_, band) { band == range }
+
+  // These are one search's share of what `Channel.read` claims.
+  claim after capture_gate returned pulses { note.measure(pulses) called }
+  claim are_finds_checked() and capture_gate called
+  claim has_heard_two_notes() or keeps_last_gate(result)
+  claim if result is :heard(heard) { was_captured(heard) and was_found_by_full_sweep(heard) }
+
+  // A check that fails overrules the sweep, unless it hears nothing but quiet or hum.
+  claim if last listen returned :rejected(reason) and reason is not :silent | :faded | :hum {
+    result == :rejected(reason)
+  }
+
+  // So does one that hears another note.
+  claim if has_heard_two_notes() { result == :rejected(:overtone) }
 
   // Checking a note never makes it worse: no gate of the search was more even than its answer.
   claim if result is :heard(kept) {
@@ -95,7 +160,34 @@ fn search(range: Band) -> Outcome {
   // Of two different notes, either may be the overtone, since the check's tones can also cancel a
   // weak fundamental.
   if not is_same_note(again, heard) { return :rejected(:overtone) }
-  if again.quality > heard.quality { checked } else { found }
+  found.or_better(checked)
+}
+
+// A narrow sweep may have left the wire ringing, and a pluck in the opposite phase then stops it or
+// leaves it faint. It can't be stopped twice in a row, but it can be weakened again and again, so
+// that hum and overtones make it uneven. Nothing else gets a third search, since each one can make
+// a slack wire's overtone louder, and so hide its fundamental.
+fn search_while_ringing(range: Band) -> Outcome {
+  // `Channel.read` claims these of the whole reading.
+  claim are_finds_checked() and capture_gate called
+  claim has_heard_two_notes() or keeps_last_gate(result)
+
+  var best = search(range)
+  if best is :heard(heard) and heard.quality >= clear_quality { return best }
+  best = best.or_better(search(range))
+  for done in 2..max_searches {
+    // What `Channel.read` claims of its outcome is true of the best one so far.
+    invariant search.calls.size == done and any search returned found { found == best }
+    invariant after capture_gate returned pulses { note.measure(pulses) called }
+    invariant are_finds_checked() and capture_gate called
+    invariant has_heard_two_notes() or keeps_last_gate(best)
+    invariant if best is :heard(heard) { was_captured(heard) and was_found_by_full_sweep(heard) }
+
+    if best is not :rejected(:unsteady) { break }
+    best = best.or_better(search(range))
+  }
+
+  best
 }
 
 // What the reader remembers of a gauge from one round to the next.
@@ -120,14 +212,9 @@ pub data Reading { sweeps: Sweeps, outcome: Outcome }
 
 fn find_note(range: Band, last_pitch: Pitch?) -> Reading {
   pitch = last_pitch else return Reading { sweeps: :full, outcome: search(range) }
-  var outcome = try_sweep(sweep.narrow(range, pitch))
+  outcome = try_sweep(sweep.narrow(range, pitch))
   if outcome is :heard(_) { return Reading { sweeps: :narrow, outcome } }
-
-  // The narrow sweep may have left the wire ringing, and a pluck in the opposite phase then stops
-  // it. That can't happen twice in a row, so a healthy wire is heard by the second search.
-  outcome = search(range)
-  if outcome is :rejected(_) { outcome = search(range) }
-  Reading { sweeps: :narrow_then_full, outcome }
+  Reading { sweeps: :narrow_then_full, outcome: search_while_ringing(range) }
 }
 
 // Whether nothing in the capture queue can be from the coil or from another gauge: the coil was
@@ -150,18 +237,6 @@ spec fn has_recovered() -> Bool {
 // simulation/rig.tests shows that the loudest echo is over by then.
 spec fn outlasts_echo(ticks: Int) -> Bool { ticks >= 32_000 }
 
-// Whether a note is within 1% of another's pitch.
-spec fn is_near(heard: Note, found: Note) -> Bool {
-  99 * found.pitch <= 100 * heard.pitch <= 101 * found.pitch
-}
-
-// Whether the latest sweep found one note, and its check heard another.
-spec fn has_heard_two_notes() -> Bool {
-  last try_sweep returned :heard(found)
-    and last listen returned :heard(again)
-    and not is_near(again, found)
-}
-
 pub fn Channel.read(edit self) -> Reading {
   // Edges are read only from this gauge, and only once it's ringing freely.
   claim before Board.select(number) { number == old @number }
@@ -177,9 +252,7 @@ pub fn Channel.read(edit self) -> Reading {
   claim @number == old @number and @range == old @range
 
   // A pitch comes from the pulses of one of this reading's gates, and never from memory.
-  claim if result.outcome is :heard(heard) {
-    any capture_gate returned pulses { heard.is_heard_in(pulses) }
-  }
+  claim if result.outcome is :heard(heard) { was_captured(heard) }
 
   // A gauge is dead only after a sweep of its whole range, which the coil really played.
   claim if result.outcome is :rejected(_) {
@@ -191,34 +264,28 @@ pub fn Channel.read(edit self) -> Reading {
   // a reading that's at least as even, unless that isn't the note that the sweep found.
   claim after pluck returned _ { capture_gate called }
   claim after capture_gate returned pulses { note.measure(pulses) called }
-  claim has_heard_two_notes()
-    or if (last capture_gate returned _) and last note.measure returned heard {
-      result.outcome is :heard(kept) and kept.quality >= heard.quality
-    }
+  claim has_heard_two_notes() or keeps_last_gate(result.outcome)
 
   // A pitch that a full sweep finds is checked by plucking where its fundamental would be.
-  claim after try_sweep(plan) returned :heard(found) {
-    plan.kind == :narrow or any pluck(tones) returned _ { sweep.probes_below(tones, found.pitch) }
-  }
+  claim are_finds_checked()
 
-  // The pitch that's reported after a full sweep is one of those, and never a note that turned up
-  // only during a check.
+  // The pitch that's reported after a full sweep is within 1% of one of those, and is never a note
+  // that turned up only during a check.
   claim if result.sweeps != :narrow and result.outcome is :heard(heard) {
-    any try_sweep(plan) returned :heard(found) { plan.kind == :full and is_near(heard, found) }
+    was_found_by_full_sweep(heard)
   }
 
-  // A check that fails overrules the sweep, unless it hears nothing but quiet or hum.
-  claim if last listen returned :rejected(reason) and reason is not :silent | :faded | :hum {
-    result.outcome == :rejected(reason)
-  }
-
-  // So does one that hears another note.
-  claim if has_heard_two_notes() { result.outcome == :rejected(:overtone) }
+  // A check's verdict stands, unless another search does better.
+  claim result.sweeps == :narrow or any search returned found { found == result.outcome }
 
   // A sweep of a ringing wire may be partly canceled. So after a narrow sweep, it takes more than
   // one search to call a gauge dead or to settle for a poor note, and the best note is kept.
   claim if result.sweeps == :narrow_then_full and search.calls.size < 2 {
     result.outcome is :heard(kept) and kept.quality >= 80
+  }
+
+  claim if result.sweeps == :narrow_then_full and result.outcome == :rejected(:unsteady) {
+    search.calls.size >= 5
   }
 
   claim every search returned found {
