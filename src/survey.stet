@@ -25,6 +25,12 @@ fn zero_all(installations: [Installation]) -> (List<Gauge>, List<Measurement>) {
       and gauge.baseline == result.1[number].strain
   }
 
+  // The measurements are the ones that were just taken, whole and in order.
+  claim Gauge.zero.calls.size == result.1.size
+  claim every number, call in Gauge.zero.calls {
+    call.result is some(zeroed) and zeroed.1 == result.1[number]
+  }
+
   var gauges = List<Gauge>(), measurements = List<Measurement>()
   for number, installation in installations {
     channel = Channel.new(number, installation.range())
@@ -48,6 +54,10 @@ fn measure_all(edit gauges: List<Gauge>) -> List<Measurement> {
   claim every number, measurement in result { measurement.is_from(gauges[number].baseline) }
   claim Board.select.calls.map(call => call.args.channel)
     == gauges.map(gauge => gauge.channel.number)
+
+  // The measurements are the ones that were just taken, whole and in order.
+  claim Gauge.measure.calls.size == result.size
+  claim every number, call in Gauge.measure.calls { call.result == some(result[number]) }
 
   var measurements = List<Measurement>()
   for edit gauge in gauges { measurements.push(gauge.measure()) }
