@@ -17,7 +17,7 @@ deck     902.568     19.5     2690.4      -60.0      97%  narrow       ok
 soffit   845.344     19.5     2360.0     +209.9      93%  narrow+full  ok
 ```
 
-The time of a round is the simulated board's. Quality is 100% for perfectly even cycles, and 0% for the most uneven that are accepted. A typical reading is within 0.1 Hz, and a poor signal can put one out by 2 Hz or so.
+The time of a round is the simulated board's. Quality is 100% for perfectly even cycles, and 0% for the most uneven that are accepted. A typical reading is within 0.1 Hz, and a poor signal can put one out by 2 Hz or so. A note that fades within about 100 ms reads low, even when its quality looks good.
 
 examples/viaduct.json has hum, overtones and broken gauges. `--seed N` gives other noise and timing. The exit code is 0 if every gauge gave a change in every round, 1 if any didn't, 2 for a bad file or command line, and 3 if output was lost.
 
@@ -63,15 +63,15 @@ The proofs are about the reader, and hold whatever the board answers unless they
 - **No stale crossings.** The reader takes no crossing until it has selected that gauge, stopped the coil, waited 8 ms and then cleared the queue. No other code selects a gauge, drives the coil or takes a crossing. That the amplifier has recovered in 8 ms is only tested, with the simulated board's loudest echo.
 - **True times.** A gate's pulses are exactly the rising and falling edges that it took from its 100 ms, each at its true time, however often the timer wraps. A gate in which the board reports a lost edge gives no pitch. The times assume that the timer is read, and each edge collected, within one wrap (16 ms). The reader's part in that is proved: during a gate it reads the timer after each capture, and pauses only at an empty queue, for at most 1 ms. The board's part is assumed.
 - **The pitch.** A reading's pitch is the number of periods over their time, to the nearest millihertz, in one gate of that same reading. Its pulses last at least 90 ms, and each is within 5% of a period of its place. So no period is more than 10% from the average, and none is over 3 ms, which rules out mains hum by itself.
-- **Good notes are accepted.** A gate's pulses give a pitch if they're that steady, miss at most three periods of the gate, have a rate in the band that was swept, and have periods within 1% of each other. A gauge whose last gate gave a pitch is never called dead. That a wire gives such pulses is only tested.
-- **Dead gauges.** A gauge is called dead only after, in that round, the coil played tones across its whole range, each for at least a millisecond and about a 120th of the range apart at most, and the reader then listened. If it has a last good pitch, a narrow sweep around that comes first. That the tones wake the wire is only tested.
-- **Overtones.** A pitch that a full sweep finds is checked by plucking at a half and a third of it. What's heard then overrules it, unless the wire has gone quiet or only hum is left. That this exposes an overtone is only tested.
+- **Good notes are accepted.** A gate's pulses give a pitch if they're that steady, miss at most three periods of the gate, have a rate in the band that was swept, and have periods within 1% of each other. A gauge whose last gate gave a pitch is never called dead, unless that was an overtone check which heard a different note. Of the pitches that pass their checks in one reading, the most even is reported. That a wire gives such pulses is only tested.
+- **Dead gauges.** A gauge is called dead only after, in that round, the coil played tones across its whole range, each for at least a millisecond and about a 120th of the range apart at most, and the reader then listened. If it has a last good pitch, a narrow sweep around that comes first, and then at least two full ones. That the tones wake the wire is only tested.
+- **Overtones.** A pitch that a full sweep finds is checked by plucking at a half and a third of it. It's dropped unless the same note is heard again, to within 1%, or the wire has gone quiet or only hum is left. No other note is ever reported after a full sweep. A narrow sweep passes through the half and the third too, but has no separate check. That either exposes an overtone is only tested.
 - **The strain.** It's the formula above, to the nearest tenth, of that measurement's own pitch and temperature and that gauge's factors. There's a strain exactly when there's both a pitch and a temperature. A higher pitch never gives less strain, and a pitch that moved by just what the thermal factor gives for a change of temperature gives the same strain. Turning the thermistor's reading into degrees is only tested.
 - **The change.** It's the strain less the same gauge's strain in the first round. Later rounds never alter that baseline, and a file whose first round has a load is never accepted.
 
 ## What's only tested
 - **That a reported pitch is the wire's own,** and not an overtone or a note that hum has bent. Generated wires, in every range and from loud to faint, have to give their own pitch or no reading.
-- **That a good signal is read.** Generated wires that meet the table above have to be read to 1 Hz.
+- **That a good signal is read.** Generated wires that meet the table above have to be read to 1 Hz, and test/jumps.sh tries 32,000 readings in the table's hardest corner. Plucks can cancel by chance, so a failure is very rare and not impossible.
 - **That a change is the load that was applied.** test/run.sh checks 20,000 readings to 2 microstrain.
 - The quality figure, the reason that's given for a dead gauge, the simulation, the rest of reading the file, and passing the measurements on to the printed tables and the exit code.
 
