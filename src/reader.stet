@@ -179,9 +179,13 @@ fn search_while_ringing(range: Band) -> Outcome {
     // What `Channel.read` claims of its outcome is true of the best one so far.
     invariant search.calls.size == done and any search returned found { found == best }
     invariant after capture_gate returned pulses { note.measure(pulses) called }
-    invariant are_finds_checked() and capture_gate called
-    invariant has_heard_two_notes() or keeps_last_gate(best)
     invariant if best is :heard(heard) { was_captured(heard) and was_found_by_full_sweep(heard) }
+
+    // No search's find has gone unchecked.
+    invariant are_finds_checked() and capture_gate called
+
+    // The latest search's note hasn't been lost.
+    invariant has_heard_two_notes() or keeps_last_gate(best)
 
     if best is not :rejected(:unsteady) { break }
     best = best.or_better(search(range))
@@ -302,6 +306,10 @@ pub fn Channel.read(edit self) -> Reading {
       plan.kind == :full
     }
   }
+
+  // The reading says which sweeps were really played.
+  claim (result.sweeps == :full) == (old @last_pitch is none)
+  claim (result.sweeps == :narrow) == every try_sweep(plan) returned _ { plan.kind == :narrow }
 
   // The next narrow sweep goes around the last good pitch.
   claim @last_pitch
