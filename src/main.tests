@@ -67,3 +67,87 @@ test "lost output is exit code 3" with scenarios {
     expect process.wait_for_exit(1m) == 3
   })
 }
+
+const unloaded = `{"name": "empty"}, {"name": "still empty"}`
+
+fn deck_site(pitch_hz: Int, signal: Str, rounds: Str = unloaded) -> Text {
+  """
+    \{"gauges": [\{"name": "deck", "gauge_factor": 3.304, "pitch_hz": {pitch_hz},
+                 "signal": {signal}}],
+     "rounds": [{rounds}]}
+    """
+}
+
+// The deck's row in each round, with one space between its cells.
+fn deck_rows(result: CommandResult) -> List<Text> {
+  result.stdout.lines().filter_map(line => (try line.strip_prefix("deck")).words().list().join(" "))
+}
+
+test "a fading note that reads low gives no baseline" with scenarios {
+  (pitch_hz, signal) = each(
+    (1115, `{"decay_ms": 80, "hum_mv": 0, "noise_mv": 0}`),
+    (905, `{"decay_ms": 40, "signal_mv": 500, "hum_mv": 0, "noise_mv": 0.01}`),
+  )
+
+  with_site(deck_site(pitch_hz, signal), () => {
+    result = run_command("site.json")
+    dead = "- 20.0 - - - full dead: note too short"
+    expect deck_rows(result) == [dead, dead]
+    expect result.exit_code == 1
+  })
+}
+
+test "a note that reads low under load is refused, and isn't the last good pitch" with scenarios {
+  rounds = `{"name": "empty"}, {"name": "loaded", "load": {"deck": 2600}}, {"name": "empty again"}`
+  with_site(deck_site(500, `{"decay_ms": 70, "hum_mv": 0, "noise_mv": 0}`, rounds), () => {
+    result = run_command("site.json")
+    rows = deck_rows(result)
+    expect rows[0] == "499.668 20.0 824.9 0.0 88% full ok"
+    expect rows[1] == "- 20.0 - - - narrow+full dead: note too short"
+    expect rows[2].ends_with("narrow ok")
+    expect rows[2].words().get(3)?.to_float() is some(change) and change.abs() <= 2.0
+    expect result.exit_code == 1
+  })
+}
+
+test "a short note that's loud enough is read" with scenarios {
+  signal = `{"decay_ms": 100, "signal_mv": 500, "hum_mv": 0, "noise_mv": 0.01}`
+  stdout = """
+    Round 1, baseline: empty (438 ms)
+    gauge  pitch Hz  temp °C  strain µε  change µε  quality  sweep  status
+    deck    904.985     20.0     2706.0        0.0      99%  full   ok
+
+    Round 2: still empty (155 ms)
+    gauge  pitch Hz  temp °C  strain µε  change µε  quality  sweep   status
+    deck    904.996     20.0     2706.0        0.0      99%  narrow  ok
+
+    """
+  with_site(deck_site(905, signal), () => {
+    expect run_command("site.json") == CommandResult { stdout }
+  })
+}
+
+test "a sound note whose quality is low through hum is read" with scenarios {
+  stdout = """
+    Round 1, baseline: empty (438 ms)
+    gauge  pitch Hz  temp °C  strain µε  change µε  quality  sweep  status
+    deck    904.985     20.0     2706.0        0.0      76%  full   ok
+
+    Round 2: still empty (155 ms)
+    gauge  pitch Hz  temp °C  strain µε  change µε  quality  sweep   status
+    deck    905.003     20.0     2706.1       +0.1      93%  narrow  ok
+
+    """
+  with_site(deck_site(905, `{"hum_mv": 11}`), () => {
+    expect run_command("site.json") == CommandResult { stdout }
+  })
+}
+
+test "a note that turns uneven during its overtone check is rejected" with scenarios {
+  with_site(deck_site(905, `{"decay_ms": 120}`), () => {
+    result = run_command("site.json")
+    dead = "- 20.0 - - - full dead: inconsistent periods"
+    expect deck_rows(result) == [dead, dead]
+    expect result.exit_code == 1
+  })
+}
