@@ -368,6 +368,44 @@ test "in any range and at any level, a pitch that's reported is the wire's own" 
   }
 }
 
+// A note is timed worst when it's only just loud enough to be read, which a drawn level would
+// seldom hit. So this closes in on that level, for a first reading or for a later one. The noise is
+// slight, since more can now and then hide the fading. test/fading.sh goes up to the default noise.
+test "however faint or short a note is, a pitch that's reported is within 1 Hz" (
+  setup: Setup,
+  earlier_place: u8,
+  levels: [u8; 5],
+) {
+  shares = levels.map(level => F64(level) / 255.0)
+  voice = Voice {
+    decay_ms: scaled(levels[0], 100.0, each(20.0, 500.0, 60_000.0)),
+    second_overtone: 0.05 * shares[1],
+    third_overtone: 0.1 * shares[2],
+    hum_mv: 2.0 * shares[3],
+    noise_mv: 0.02 * shares[4],
+  }
+
+  var bench = setup.bench(5600)
+  (lowest, highest) = bench.inside()
+  if each<u8?>(none, setup.place, earlier_place) is some(place) {
+    _ = bench.read(scaled(place, lowest, highest), clean)
+  }
+
+  hz = scaled(setup.place, lowest, highest)
+  var faint_mv = 0.1, loud_mv = 1000.0
+  for _ in 0..10 {
+    signal_mv = (faint_mv * loud_mv).sqrt()
+    var trial = copy bench
+    reading = trial.read(hz, Voice { ..voice, signal_mv })
+    if reading.outcome is :rejected(_) {
+      faint_mv = signal_mv
+    } else {
+      expect reading.is_near(hz, 1.0)
+      loud_mv = signal_mv
+    }
+  }
+}
+
 // The poorest signals that have to be read, as in README.md. A wider range is swept faster, and so
 // plucks more weakly. The signal and the noise are in millivolts, and hum is a share of the signal.
 table Promise | span_hz: Int | signal: F64 | decay_ms: F64 | overtone: F64 | hum: F64 | noise: F64 {
