@@ -83,27 +83,33 @@ fn deck_rows(result: CommandResult) -> List<Text> {
   result.stdout.lines().filter_map(line => (try line.strip_prefix("deck")).words().list().join(" "))
 }
 
+// The 40 ms note is at the limit for uneven periods, and is past it in round 2.
 test "a fading note that reads low gives no baseline" with scenarios {
-  (pitch_hz, signal) = each(
-    (1115, `{"decay_ms": 80, "hum_mv": 0, "noise_mv": 0}`),
-    (905, `{"decay_ms": 40, "signal_mv": 500, "hum_mv": 0, "noise_mv": 0.01}`),
+  (pitch_hz, signal, second_reason) = each(
+    (1115, `{"decay_ms": 80, "hum_mv": 0, "noise_mv": 0}`, "note too short"),
+    (
+      905,
+      `{"decay_ms": 40, "signal_mv": 500, "hum_mv": 0, "noise_mv": 0.01}`,
+      "inconsistent periods",
+    ),
   )
 
   with_site(deck_site(pitch_hz, signal), () => {
     result = run_command("site.json")
-    dead = "- 20.0 - - - full dead: note too short"
-    expect deck_rows(result) == [dead, dead]
+    dead = "- 20.0 - - - full dead"
+    expect deck_rows(result) == ["{dead}: note too short", "{dead}: {second_reason}"]
     expect result.exit_code == 1
   })
 }
 
+// In round 2, the first full sweep hears uneven periods, and the other four hear a note that sags.
 test "a note that reads low under load is refused, and isn't the last good pitch" with scenarios {
   rounds = `{"name": "empty"}, {"name": "loaded", "load": {"deck": 2600}}, {"name": "empty again"}`
   with_site(deck_site(500, `{"decay_ms": 70, "hum_mv": 0, "noise_mv": 0}`, rounds), () => {
     result = run_command("site.json")
     rows = deck_rows(result)
     expect rows[0] == "499.668 20.0 824.9 0.0 88% full ok"
-    expect rows[1] == "- 20.0 - - - narrow+full dead: note too short"
+    expect rows[1] == "- 20.0 - - - narrow+full dead: inconsistent periods"
     expect rows[2].ends_with("narrow ok")
     expect rows[2].words().get(3)?.to_float() is some(change) and change.abs() <= 2.0
     expect result.exit_code == 1

@@ -21,15 +21,26 @@ pub type Quality = Int where 0 <= it <= 100
 
 pub data Note { pitch: Pitch, quality: Quality }
 
-pub table Rejection | description: Str {
-  silent            | "no signal"
-  unsteady          | "inconsistent periods"
-  faded             | "note too short"
-  hum               | "only mains hum"
-  overtone          | "ringing on an overtone"
-  too_low           | "pitch below range"
-  too_high          | "pitch above range"
-  overrun           | "too many crossings"
+pub type Rejection =
+  | silent
+  | unsteady
+  | faded
+  | sagging(rough_pitch: Pitch)  // It reads low, but is close enough to tell a wire's modes apart.
+  | hum
+  | overtone
+  | too_low
+  | too_high
+  | overrun
+
+pub table describe(reason: Rejection) -> Str {
+  :silent               => "no signal"
+  :unsteady             => "inconsistent periods"
+  :faded or :sagging(_) => "note too short"
+  :hum                  => "only mains hum"
+  :overtone             => "ringing on an overtone"
+  :too_low              => "pitch below range"
+  :too_high             => "pitch above range"
+  :overrun              => "too many crossings"
 }
 
 // Even 50 Hz hum has this many pulses in a gate.
@@ -40,6 +51,10 @@ const max_wander_percent = 5
 
 // A pattern that repeats every two or three periods may change them by this percentage.
 const max_pattern_percent = 1
+
+// A note's pitch may fall by this much from the start of a gate to its end. Fading that makes a
+// note read 1 Hz low gives at least twice that, which leaves room for noise.
+const max_sag_millihertz = 600
 
 // The time from the first pulse to the last, in half ticks.
 fn span(pulses: [Pulse]) -> Int { pulses[pulses.size - 1].middle() - pulses[0].middle() }
@@ -96,6 +111,25 @@ fn is_overtone(pulses: [Pulse]) -> Bool {
   false
 }
 
+// A fading note takes ever longer to pass the comparator's threshold, so its pitch seems low, and
+// falls through the gate. Only the fall can be seen. It's taken from the parabola that best fits
+// all of the pulses' times, in which hum and noise average out.
+fn is_sagging(pulses: [Pulse]) -> Bool {
+  claim result == sags(pulses)
+
+  periods = pulses.size - 1
+  var bend = 0
+  for index, pulse in pulses {
+    invariant bend == bend_of(pulses[..index], periods)
+
+    // These weights give 0 for any even series.
+    bend += (periods * (periods - 1) - 6 * index * (periods - index)) * pulse.middle()
+  }
+
+  // Over 100 ms, the pitch falls by close to 600 * bend / (size * size * span) hertz.
+  600 * millihertz_per_hz * bend > max_sag_millihertz * pulses.size * pulses.size * span(pulses)
+}
+
 fn is_mains(millihertz: Int) -> Bool { 45_000 <= millihertz <= 65_000 }
 
 // The terms of the claims below. Times are in half ticks.
@@ -132,10 +166,28 @@ spec fn is_rate_of(millihertz: Int, pulses: [Pulse]) -> Bool {
   total_time(pulses) > 0 and 2 * error.abs() <= total_time(pulses)
 }
 
+// The sum of the pulses' times, weighted by the discrete Chebyshev polynomial of degree 2. For a
+// whole gate of n pulses, that's about n^5 / 60 times the fitted growth from one period to the
+// next.
+spec fn bend_of(pulses: [Pulse], periods: Int) -> Int {
+  last = pulses.last() else return 0
+  index = pulses.size - 1
+  weight = periods * (periods - 1) - 6 * index * (periods - index)
+  bend_of(pulses[..index], periods) + weight * (last.rise + last.fall)
+}
+
+// Whether the fitted pitch falls by more than 0.06 cycles a gate, which is 0.6 Hz.
+spec fn sags(pulses: [Pulse]) -> Bool {
+  1000 * bend_of(pulses, pulses.size - 1) > pulses.size * pulses.size * total_time(pulses)
+}
+
 // Whether these pulses are evidence of this note. They're even, they last for nearly all of the
-// gate's 100 ms, and their rate is its pitch.
+// gate's 100 ms, they don't sag, and their rate is its pitch.
 pub spec fn Note.is_heard_in(self, pulses: [Pulse]) -> Bool {
-  is_rate_of(@pitch, pulses) and is_steady(pulses) and total_time(pulses) >= 2 * 360_000
+  is_rate_of(@pitch, pulses)
+    and is_steady(pulses)
+    and total_time(pulses) >= 2 * 360_000
+    and not sags(pulses)
 }
 
 // Whether the time from each edge to the next of its kind is at most 1% over `shortest`.
@@ -174,9 +226,17 @@ pub fn measure(pulses: [Pulse], band: Band) -> Note {
   // Even pulses are never called inconsistent.
   claim if fails Rejection.unsteady { not is_steady(pulses) }
 
-  // A good note is always read, unless it's taken for an overtone. It never is if its periods are
-  // within 1% of each other.
-  claim if is_full_note(pulses, band) { succeeds or fails Rejection.overtone }
+  // A note is refused for sagging only if it sags, and is otherwise good.
+  claim if fails Rejection.sagging(pitch) {
+    sags(pulses) and is_steady(pulses) and is_rate_of(pitch, pulses) and band.has(pitch)
+  }
+
+  // A good note is always read, unless it sags or is taken for an overtone. It's never taken for
+  // one if its periods are within 1% of each other.
+  claim if is_full_note(pulses, band) {
+    succeeds or fails Rejection.sagging(_) or fails Rejection.overtone
+  }
+
   claim every shortest: Size {
     if is_regular(pulses, pulse => pulse.rise, shortest)
         and is_regular(pulses, pulse => pulse.fall, shortest) {
@@ -198,6 +258,7 @@ pub fn measure(pulses: [Pulse], band: Band) -> Note {
   if pitch < band.low { fail Rejection.too_low }
   if is_overtone(pulses) { fail Rejection.overtone }
   if pitch > band.high { fail Rejection.too_high }
+  if is_sagging(pulses) { fail Rejection.sagging(pitch) }
 
   Note { pitch, quality: (allowed - worst * 100) * 100 / allowed }
 }

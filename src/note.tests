@@ -91,3 +91,30 @@ test "pulses that are out of order or all at once are inconsistent" {
   expect measure(even_pulses(5000).reversed(), any_pitch) fails :unsteady
   expect measure(List.filled(50, Pulse { rise: 7, fall: 7 }), any_pitch) fails :unsteady
 }
+
+// A gate of pulses whose pitch falls steadily by this much.
+fn sagging_pulses(period: Int, fall_hz: F64) -> List<Pulse> {
+  pulses = even_pulses(period, 0)
+  last_seconds = F64(pulses[pulses.size - 1].rise) / F64(ticks_per_second)
+  pulses.map(pulse => {
+    seconds = F64(pulse.rise) / F64(ticks_per_second)
+    cycles_ahead = fall_hz / 0.1 * seconds * (last_seconds - seconds) / 2.0
+    ticks = (cycles_ahead * F64(period)).round().to_int() else panic("it's under a period")
+    pulse.moved(-ticks, -ticks)
+  })
+}
+
+test "a note may sag by 0.6 Hz, at any pitch" (period: Period) {
+  expect measure(sagging_pulses(period, each(-2.0, 0.5)), any_pitch).quality > 0
+  expect measure(sagging_pulses(period, each(0.75, 2.0)), any_pitch) fails :sagging(_)
+}
+
+test "any other reason comes before sagging" {
+  var pulses = sagging_pulses(5000, 2.0)
+  expect measure(pulses, Band { low: 810_000, high: 900_000 }) fails :too_low
+  expect measure(pulses, Band { low: 700_000, high: 790_000 }) fails :too_high
+  expect measure(sagging_pulses(5000, 5.0), any_pitch) fails :unsteady
+
+  for index in 1..pulses.size by 2 { pulses[index] = pulses[index].moved(-100, 100) }
+  expect measure(pulses, any_pitch) fails :overtone
+}

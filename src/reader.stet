@@ -23,10 +23,11 @@ pub type Outcome = heard(Note) | rejected(Rejection)
 fn Outcome.is_quiet(self) -> Bool { self is :rejected(:silent | :faded | :hum) }
 
 // The better of this outcome and a later one. A note beats a rejection, and any reason says more
-// than quiet does.
+// than quiet does. Sagging says less than the other reasons.
 fn Outcome.or_better(self, later: Outcome) -> Outcome {
   is_better = match self {
     :heard(kept) => later is :heard(heard) and heard.quality > kept.quality
+    :rejected(_) if later is :rejected(:sagging(_)) => @is_quiet()
     :rejected(_) => not later.is_quiet()
   }
 
@@ -61,8 +62,8 @@ fn time_gate(band: Band) -> Outcome {
 
 // Overtones fade sooner than the fundamental, so waiting can cure what they cause.
 table may_clear_up(reason: Rejection) -> Bool {
-  :unsteady or :overtone or :overrun                 => true
-  :silent or :faded or :hum or :too_low or :too_high => false
+  :unsteady or :overtone or :overrun                                => true
+  :silent or :faded or :sagging(_) or :hum or :too_low or :too_high => false
 }
 
 fn listen(band: Band) -> Outcome {
@@ -86,13 +87,13 @@ fn try_sweep(plan: Sweep) -> Outcome {
 }
 
 // No reading is out by 1%, and no two modes of a wire are that close.
-fn is_same_note(again: Note, first: Note) -> Bool {
-  (again.pitch - first.pitch).abs() * 100 <= first.pitch
+fn is_same_note(again: Pitch, first: Note) -> Bool {
+  (again - first.pitch).abs() * 100 <= first.pitch
 }
 
-// Whether a note is within 1% of another's pitch.
-spec fn is_near(heard: Note, found: Note) -> Bool {
-  99 * found.pitch <= 100 * heard.pitch <= 101 * found.pitch
+// Whether a pitch is within 1% of a note's.
+spec fn is_near(pitch: Pitch, found: Note) -> Bool {
+  99 * found.pitch <= 100 * pitch <= 101 * found.pitch
 }
 
 spec fn was_captured(heard: Note) -> Bool {
@@ -100,7 +101,7 @@ spec fn was_captured(heard: Note) -> Bool {
 }
 
 spec fn was_found_by_full_sweep(heard: Note) -> Bool {
-  any try_sweep(plan) returned :heard(found) { plan.kind == :full and is_near(heard, found) }
+  any try_sweep(plan) returned :heard(found) { plan.kind == :full and is_near(heard.pitch, found) }
 }
 
 spec fn are_finds_checked() -> Bool {
@@ -109,10 +110,11 @@ spec fn are_finds_checked() -> Bool {
   }
 }
 
-// Whether the latest sweep found one note, and its check heard another.
+// Whether the latest sweep found one note, and its check heard another, even one that sagged.
 spec fn has_heard_two_notes() -> Bool {
   last try_sweep returned :heard(found)
-    and last listen returned :heard(again)
+    and last listen returned checked
+    and checked is :heard(Note { pitch: again, .. }) | :rejected(:sagging(again))
     and not is_near(again, found)
 }
 
@@ -135,13 +137,22 @@ fn search(range: Band) -> Outcome {
   claim has_heard_two_notes() or keeps_last_gate(result)
   claim if result is :heard(heard) { was_captured(heard) and was_found_by_full_sweep(heard) }
 
-  // A check that fails overrules the sweep, unless it hears nothing but quiet or hum.
-  claim if last listen returned :rejected(reason) and reason is not :silent | :faded | :hum {
+  // A check that fails overrules the sweep, unless it hears only a fading note, quiet or hum.
+  claim if last listen returned :rejected(reason)
+      and reason is not :silent | :faded | :sagging(_) | :hum {
     result == :rejected(reason)
   }
 
   // So does one that hears another note.
   claim if has_heard_two_notes() { result == :rejected(:overtone) }
+
+  // A check can't bring back a note that the sweep refused.
+  claim if last try_sweep returned :rejected(reason) { result == :rejected(reason) }
+
+  // A note that was timed well isn't lost because it sags by the time of its check.
+  claim if last try_sweep returned found and last listen returned :rejected(:sagging(_)) {
+    has_heard_two_notes() or result == found
+  }
 
   // Checking a note never makes it worse: no gate of the search was more even than its answer.
   claim if result is :heard(kept) {
@@ -155,7 +166,10 @@ fn search(range: Band) -> Outcome {
 
   // If the wire has gone quiet by now, the check woke nothing.
   if checked.is_quiet() { return found }
-  :heard(again) = checked else return checked
+  again = match checked {
+    :heard(Note { pitch, .. }) | :rejected(:sagging(pitch)) => pitch
+    :rejected(_) => return checked
+  }
 
   // Of two different notes, either may be the overtone, since the check's tones can also cancel a
   // weak fundamental.

@@ -1,3 +1,4 @@
+import ./board { Capture }
 import ./simulation/rig { Rig, Sensor }
 import ./simulation/wire { Voice }
 
@@ -453,4 +454,70 @@ test "the poorest signal that's promised is read at each end of its range" {
   for hz in [lowest, lowest, highest, highest] {
     expect bench.read(hz, promise.voice([0; 6])).is_near(hz, 1.0)
   }
+}
+
+// A board that gives these sounds in turn, one to a gate, and then silence.
+type Recording { sounds: List<Sound>, now: Int = 0, edges: Deque<(Int, Capture)> = Deque() }
+
+// A note whose pitch falls by `fall_hz` during its gate. A pitch of 0 is silence.
+data Sound { hz: Int, fall_hz: Int = 0 }
+
+Recording is Board {
+  fn select(self, _channel: Size) {}
+  fn drive_coil(self, _millihertz: Int) {}
+  fn stop_coil(self) {}
+  fn pause(edit self, ticks: Size) { @now += ticks }
+  fn timer(self) -> u16 { u16.wrap(@now) }
+  fn thermistor(self) -> u16 { 0 }
+
+  fn clear_captures(edit self) {
+    @edges = Deque()
+    if @sounds.is_empty() { return }
+    sound = @sounds.remove(0)
+    count = sound.hz / 5
+    for edge in 0..count {
+      early = 200_000 * sound.fall_hz * edge * (count - edge) / (sound.hz * count * count)
+      time = @now + edge * 2_000_000 / sound.hz - early
+      stamp = u16.wrap(time)
+      @edges.push_back((time, if edge % 2 == 0 { :rising(stamp) } else { :falling(stamp) }))
+    }
+  }
+
+  fn next_capture(edit self) -> Capture {
+    (time, capture) = @edges.pop_front() else return :empty
+    @now = time
+    capture
+  }
+}
+
+fn read_recording(take sounds: List<Sound>, last_pitch: Pitch? = none) -> Outcome {
+  var channel = Channel { number: 0, range: usual_range, last_pitch }
+  with Board = Recording { sounds } { channel.read().outcome }
+}
+
+const silence = Sound { hz: 0 }
+const steady = Sound { hz: 1000 }
+const sagging = Sound { hz: 1000, fall_hz: 2 }
+const uneven = Sound { hz: 1000, fall_hz: 10 }
+const steady_note = Outcome.heard(Note { pitch: 1_000_000, quality: 100 })
+
+test "a note that sags only by the time of its check keeps the sweep's reading" {
+  expect read_recording([steady, sagging]) == steady_note
+  expect read_recording([steady, uneven, sagging]) == steady_note
+}
+
+test "a check that hears another note exposes an overtone, even if that note sags" {
+  expect read_recording([steady, Sound { ..sagging, hz: 500 }]) == :rejected(:overtone)
+  expect read_recording([steady, Sound { ..sagging, hz: 333 }]) == :rejected(:too_low)
+}
+
+test "full sweeps follow a narrow one whose note sags" {
+  expect read_recording([sagging, sagging, steady], 1_000_000) == steady_note
+}
+
+test "sagging says more than silence does, and less than uneven periods" {
+  expect read_recording([silence, silence, sagging], 800_000) is :rejected(:sagging(_))
+  expect read_recording([silence, sagging, silence], 800_000) is :rejected(:sagging(_))
+  expect read_recording([silence, uneven, silence, sagging], 800_000) == :rejected(:unsteady)
+  expect read_recording([silence, uneven, silence, sagging, steady], 800_000) == steady_note
 }

@@ -2,6 +2,7 @@
 import printf
 import unicode { Align }
 import ./gauge { Measurement }
+import ./note { describe }
 import ./site { Installation }
 import ./strain { Microstrain }
 import ./survey { RoundResult }
@@ -33,7 +34,7 @@ test in_tenths {
 }
 
 fn status(measurement: Measurement) -> Text {
-  if measurement.reading.outcome is :rejected(reason) { return "dead: {reason.description}" }
+  if measurement.reading.outcome is :rejected(reason) { return "dead: {describe(reason)}" }
   if measurement.celsius is none { return "no temperature" }
   if measurement.change is none { return "no baseline" }
   "ok"
