@@ -17,7 +17,7 @@ deck     902.568     19.5     2690.4      -60.0      97%  narrow       ok
 soffit   845.344     19.5     2360.0     +209.9      93%  narrow+full  ok
 ```
 
-The time of a round is the simulated board's. Quality is 100% for perfectly even cycles, and 0% for the most uneven that are accepted. A typical reading is within 0.1 Hz, and a poor signal can put one out by 2 Hz or so. A note that fades within about 100 ms reads low, even when its quality looks good.
+The time of a round is the simulated board's. Quality is 100% for perfectly even cycles, and 0% for the most uneven that are accepted. A typical reading is within 0.1 Hz, and "Fading notes" below gives the worst that were measured.
 
 examples/viaduct.json has hum, overtones and broken gauges. `--seed N` gives other noise and timing. The exit code is 0 if every gauge gave a change in every round, 1 if any didn't, 2 for a bad file or command line, and 3 if output was lost.
 
@@ -54,6 +54,26 @@ A poor signal may be rejected, but one that's at least this good has to be read,
 | 2100 | 30 | 500 to 3000 | 0.1 | a fifteenth of it | 0.2 |
 | 5600 | 100 | 500 to 3000 | 0.05 | a fiftieth of it | 0.3 |
 
+With the default signal and hum, gauges whose notes fade in 150 ms or less are often dead, because the note turns uneven during its overtone check. In a first round that's about 3 in 10 at 150 ms and nearly 9 in 10 at 120 ms, and those get no baseline.
+
+The guard against overtones covers only the second and the third. A slack wire that rang on a fourth or a fifth could be misread.
+
+## Fading notes
+A note that has faded nearly to the comparator's threshold takes ever longer to pass it. So it reads low, and its pitch seems to sag.
+
+**A note is refused if its pitch sags by more than 0.6 Hz during the 100 ms that it's timed,** going by the parabola that best fits the times of its pulses. The gauge is then treated as for any other rejection, and the reason is "note too short" unless another applies too. A note that was timed well, and sags only during its overtone check, keeps its first reading.
+
+The aim is that no pitch is over 1 Hz out where hum, noise and overtones are no worse than the defaults. Noise can hide the sag of a barely audible note, and so can a loud overtone, so a few get through. These are the worst errors in four trials of a million simulated readings each, many of which were rejected.
+
+| Hum, noise and overtones | Notes | Pitches reported | Over 1 Hz out | Worst, Hz | Worst µε, up to 1200 Hz | Worst µε, up to 6000 Hz |
+|-|-|-:|-:|-:|-:|-:|
+| Up to the defaults | Any level and length | 445,705 | 3 | 1.3 | 7 | 29 |
+| Up to the defaults | Short, barely audible and noisy | 131,563 | 207 | 1.6 | 8 | 36 |
+| Poorer | Any level and length | 380,694 | 9 | 1.4 | 10 | 22 |
+| Poorer | Short and faint, with loud overtones | 181,598 | 513 | 2.6 | 17 | 29 |
+
+The microstrain are those of one reading, at a gauge factor of 3.304. A hertz is `gauge_factor × f/500` microstrain, so it costs more at a high pitch. A change has the baseline's error in it too.
+
 ## How it's built
 src/reader.stet is the driver. It sees only the port in src/board.stet: a multiplexer, a coil, a 16-bit timer at 4 MHz, a queue of 32 captured edges and a thermistor. src/simulation/ implements that port, by driving a model of each wire sample by sample. src/gate.stet pairs the edges of 100 ms into pulses, and src/note.stet turns those into a pitch, or rejects them.
 
@@ -63,15 +83,17 @@ The proofs are about the reader, and hold whatever the board answers unless they
 - **No stale crossings.** The reader takes no crossing until it has selected that gauge, stopped the coil, waited 8 ms and then cleared the queue. No other code selects a gauge, drives the coil or takes a crossing. That the amplifier has recovered in 8 ms is only tested, with the simulated board's loudest echo.
 - **True times.** A gate's pulses are exactly the rising and falling edges that it took from its 100 ms, each at its true time, however often the timer wraps. A gate in which the board reports a lost edge gives no pitch. The times assume that the timer is read, and each edge collected, within one wrap (16 ms). The reader's part in that is proved: during a gate it reads the timer after each capture, and pauses only at an empty queue, for at most 1 ms. The board's part is assumed.
 - **The pitch.** A reading's pitch is the number of periods over their time, to the nearest millihertz, in one gate of that same reading. Its pulses last at least 90 ms, and each is within 5% of a period of its place. So no period is more than 10% from the average, and none is over 3 ms, which rules out mains hum by itself.
-- **Good notes are accepted.** A gate's pulses give a pitch if they're that steady, miss at most three periods of the gate, have a rate in the band that was swept, and have periods within 1% of each other. A gauge whose last gate gave a pitch is never called dead, unless that was an overtone check which heard a different note. Of the pitches that pass their checks in one reading, the most even is reported. That a wire gives such pulses is only tested.
+- **Fading notes.** A gate whose pulses sag never gives a pitch, a strain, a baseline or the center of a narrow sweep, whichever sweep or check heard it. No other gate is refused for sagging. In the proofs the sag is a weighted sum of the pulses' times, and that its limit comes to about 0.6 Hz is only tested.
+- **Good notes are accepted.** A gate's pulses give a pitch if they're steady to that 5%, don't sag, miss at most three periods of the gate, have a rate in the band that was swept, and have periods within 1% of each other. A gauge whose last gate gave a pitch is never called dead, unless that was an overtone check which heard a different note. Of the pitches that pass their checks in one reading, the most even is reported. That a wire gives such pulses is only tested.
 - **Dead gauges.** A gauge is called dead only after, in that round, the coil played tones across its whole range, each for at least a millisecond and about a 120th of the range apart at most, and the reader then listened. If it has a last good pitch, a narrow sweep around that comes first, and then at least two full ones. That the tones wake the wire is only tested.
-- **Overtones.** A pitch that a full sweep finds is checked by plucking at a half and a third of it. It's dropped unless the same note is heard again, to within 1%, or the wire has gone quiet or only hum is left. No other note is ever reported after a full sweep. A narrow sweep passes through the half and the third too, but has no separate check. That either exposes an overtone is only tested.
+- **Overtones.** A pitch that a full sweep finds is checked by plucking at a half and a third of it. It's dropped unless the same note is heard again, to within 1%, or the wire has gone quiet or only hum is left. A different note counts even if it sags. No other note is ever reported after a full sweep. A narrow sweep passes through the half and the third too, but has no separate check. That either exposes an overtone is only tested.
 - **The strain.** It's the formula above, to the nearest tenth, of that measurement's own pitch and temperature and that gauge's factors. There's a strain exactly when there's both a pitch and a temperature. A higher pitch never gives less strain, and a pitch that moved by just what the thermal factor gives for a change of temperature gives the same strain. Turning the thermistor's reading into degrees is only tested.
 - **The change.** It's the strain less the same gauge's strain in the first round. Later rounds never alter that baseline, and a file whose first round has a load is never accepted.
 
 ## What's only tested
 - **That a reported pitch is the wire's own,** and not an overtone or a note that hum has bent. Generated wires, in every range and from loud to faint, have to give their own pitch or no reading.
-- **That a good signal is read.** Generated wires that meet the table above have to be read to 1 Hz, and test/jumps.sh tries 32,000 readings in the table's hardest corner. Plucks can cancel by chance, so a failure is very rare and not impossible.
+- **That refusing a note that sags keeps a pitch within 1 Hz.** Generated wires with little noise are tried at the faintest level at which they're read, and test/fading.sh tries 18,000 readings of short notes with up to the default hum and noise. It isn't always so, as "Fading notes" shows.
+- **That a good signal is read.** Generated wires that meet the table of signals have to be read to 1 Hz, and test/jumps.sh tries 32,000 readings in the table's hardest corner. Plucks can cancel by chance, so a failure is very rare and not impossible.
 - **That a change is the load that was applied.** test/run.sh checks 20,000 readings to 2 microstrain.
 - The quality figure, the reason that's given for a dead gauge, the simulation, the rest of reading the file, and passing the measurements on to the printed tables and the exit code.
 
