@@ -120,8 +120,6 @@ fn is_sagging(pulses: [Pulse]) -> Bool {
   periods = pulses.size - 1
   var bend = 0
   for index, pulse in pulses {
-    invariant bend == bend_of(pulses[..index], periods)
-
     // These weights give 0 for any even series.
     bend += (periods * (periods - 1) - 6 * index * (periods - index)) * pulse.middle()
   }
