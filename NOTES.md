@@ -12,6 +12,8 @@ None.
 6. A change is measured only from the same gauge's unloaded reading, and temperature alone doesn't show up as a change.
 7. A wire whose signal is as good as README.md's table asks is never called dead, and is read to within 1 Hz.
 8. A note that's refused for fading never gives a strain, a baseline or the center of a narrow sweep.
+9. No check passes unless every reading that it rests on gave a change.
+10. Checking never alters a reading, a baseline or a change.
 
 ## Other rules
 - Nothing is saved between runs, so each run's first round is its baseline.
@@ -26,3 +28,7 @@ None.
 - A gauge that gave no strain in the first round shows "no baseline", and has no change for the rest of the run.
 - A gauge whose thermistor is broken shows its pitch, and no strain.
 - Rounds are taken to be far enough apart that every wire starts at rest.
+- A calculated change has to be in range before it's rounded, so 1,000,000.04 is refused. It's rounded as written if it has up to 15 significant digits, and otherwise from the nearest 64-bit float.
+- A calculated change of 0 counts as one, so it's refused in round 1 and in a recovery round. An empty `calculated` is allowed in any round, and gives nothing to check.
+- A `margin` that's finer than a tenth is refused, and not rounded. The bounds that the limits give aren't rounded either.
+- A gauge that gave no change in one recovery round can still be judged in the next. If it gave none in the last of them, it's unchecked for the cycle that follows.
