@@ -2,11 +2,12 @@
 import json { Json }
 import ./simulation/rig { Sensor }
 import ./simulation/wire { Voice }
-import ./strain { Calibration, GaugeFactor, ThermalFactor, reference_celsius }
+import ./strain { Calibration, GaugeFactor, Microstrain, ThermalFactor, reference_celsius }
 import ./sweep { Band, highest_hz, lowest_hz, millihertz_per_hz }
 import ./thermistor { Celsius }
+import ./verdict { Limits }
 
-pub data Site { mains_hz: MainsHz = 50, gauges: Gauges, rounds: Rounds }
+pub data Site { mains_hz: MainsHz = 50, gauges: Gauges, rounds: Rounds, limits: Limits = Limits {} }
 
 pub type MainsHz = Int where it == 50 or it == 60, "must be 50 or 60"
 pub type Gauges = List<Installation> where it.size > 0, "can't be empty"
@@ -36,6 +37,10 @@ pub data Round {
   load: Map<Text, Load> = Map(),  // microstrain, by gauge
   broken_wires: List<Text> = [],
   broken_thermistors: List<Text> = [],
+
+  // Only the checks see the rest.
+  calculated: Map<Text, Load> = Map(),  // the expected change, by gauge
+  recovery: Bool = false,               // whether the test load is off
 }
 
 pub type Load = F64 where -1.0e6 <= it <= 1.0e6
@@ -44,7 +49,13 @@ Site is Json
 Installation is Json
 Round is Json
 
-pub type Mistake = repeated_gauge(Text) | unknown_gauge(round: Text, gauge: Text) | loaded_baseline
+pub type Mistake =
+  | repeated_gauge(Text)
+  | unknown_gauge(round: Text, gauge: Text)
+  | loaded_baseline
+  | calculated_baseline
+  | calculated_recovery(round: Text)
+  | early_recovery(round: Text)
 
 pub Mistake is Shown {
   fn text(self) -> LogLine {
@@ -52,6 +63,12 @@ pub Mistake is Shown {
       :repeated_gauge(name) => "two gauges are named {name}"
       :unknown_gauge(round, gauge) => "round {round} names {gauge}, which isn't a gauge"
       :loaded_baseline => "the first round is the unloaded baseline, so it can't have a load"
+      :calculated_baseline =>
+        "the first round is the baseline, so it can't have a calculated change"
+      :calculated_recovery(round) =>
+        "round {round} is a recovery round, so it can't have a calculated change"
+      :early_recovery(round) =>
+        "round {round} can't be a recovery round, since the baseline and a load have to come first"
     }
   }
 }
@@ -71,13 +88,26 @@ pub fn parse(source: [u8]) -> Site {
   }
 
   for round in site.rounds {
-    for name in round.load.keys() + round.broken_wires + round.broken_thermistors {
+    broken = round.broken_wires + round.broken_thermistors
+    for name in round.load.keys() + broken + round.calculated.keys() {
       if not names.has(name) { fail Mistake.unknown_gauge(round.name, name) }
     }
   }
 
   if site.rounds[0].load.any((_, load) => load != 0.0) { fail Mistake.loaded_baseline }
+  for index, round in site.rounds {
+    if round.recovery and index < 2 { fail Mistake.early_recovery(round.name) }
+    if round.calculated.is_empty() { continue }
+    if index == 0 { fail Mistake.calculated_baseline }
+    if round.recovery { fail Mistake.calculated_recovery(round.name) }
+  }
+
   site
+}
+
+// The change that's expected of a gauge, to the nearest tenth.
+pub fn Round.calculated_for(self, gauge: Str) -> Microstrain? {
+  Microstrain.from_float(try @calculated.get(gauge), :half_up) else panic("a load is small")
 }
 
 pub fn Installation.range(self) -> Band {
