@@ -5,6 +5,8 @@ const footbridge: [u8] = embed "../examples/footbridge.json"
 const footbridge_report: [u8] = embed "../test/golden/footbridge.txt"
 const viaduct: [u8] = embed "../examples/viaduct.json"
 const viaduct_report: [u8] = embed "../test/golden/viaduct.txt"
+const verdicts: [u8] = embed "../test/golden/verdicts.json"
+const verdicts_report: [u8] = embed "../test/golden/verdicts.txt"
 
 fn with_site(contents: [u8], scene: fn()) {
   scenarios.run(main, autostart: false, () => {
@@ -155,5 +157,63 @@ test "a note that turns uneven during its overtone check is rejected" with scena
     dead = "- 20.0 - - - full dead: inconsistent periods"
     expect deck_rows(result) == [dead, dead]
     expect result.exit_code == 1
+  })
+}
+
+test "a change that's high, low or reversed fails its check, with exit code 4" with scenarios {
+  with_site(verdicts, () => {
+    expect run_command("site.json --check")
+      == CommandResult { exit_code: 4, stdout: verdicts_report.utf8_lossy() }
+  })
+}
+
+// A checked report, less its verdicts and their count.
+fn readings_in(checked: Str) -> Text {
+  checked.split_text("\n\n").filter(part => part.starts_with("Round")).join("\n\n") + "\n"
+}
+
+test "without --check, the calculation is ignored" with scenarios {
+  with_site(verdicts, () => {
+    expect run_command("site.json")
+      == CommandResult { stdout: readings_in(verdicts_report.utf8_lossy()) }
+  })
+}
+
+test "a mistaken load test is refused, with or without --check" with scenarios {
+  loaded = `{"name": "loaded", "load": {"deck": 50}, "calculated": {"deck": 50}}`
+  (rounds, problem) = each(
+    (
+      loaded.replace(`"deck": 50}}`, `"dekc": 50}}`),
+      "round loaded names dekc, which isn't a gauge",
+    ),
+    (
+      `{"name": "off", "recovery": true}, ` + loaded,
+      "round off can't be a recovery round, since the baseline and a load have to come first",
+    ),
+  )
+
+  command = each("site.json", "site.json --check")
+  with_site(deck_site(905, `{}`, `{"name": "empty"}, ` + rounds), () => {
+    expect run_command(command) == CommandResult { exit_code: 2, stderr: "vwire: {problem}\n" }
+  })
+}
+
+test "--check needs something to check" with scenarios {
+  rounds = `{"name": "empty"}, {"name": "loaded", "load": {"deck": 50}, "calculated": {}}`
+  with_site(deck_site(905, `{}`, each(rounds, unloaded)), () => {
+    expect run_command("site.json --check") == CommandResult {
+      exit_code: 2,
+      stderr: "vwire: nothing to check, since there's no calculated change or recovery round\n",
+    }
+
+    expect run_command("site.json").exit_code == 0
+  })
+}
+
+test "lost output is exit code 3 even if a check fails" with scenarios {
+  with_site(verdicts, () => {
+    process = start_command("site.json --check")
+    process.close_output()
+    expect process.wait_for_exit(1m) == 3
   })
 }

@@ -1,12 +1,14 @@
-// Lays out a round as a table.
+// Lays out a round and its checks as tables.
 import printf
 import unicode { Align }
 import ./gauge { Measurement }
+import ./load_test { Tally }
 import ./note { describe }
 import ./site { Installation }
 import ./strain { Microstrain }
 import ./survey { RoundResult }
 import ./thermistor { Celsius }
+import ./verdict { Check }
 
 type Hertz = Decimal(3)
 type Tenths = Decimal(1)
@@ -16,6 +18,9 @@ const headings: List<Text> = [
 ]
 
 const alignments: List<Align> = [:left, :right, :right, :right, :right, :right, :left, :left]
+
+const change_headings: List<Text> = ["gauge", "change µε", "calculated µε", "ratio", "verdict"]
+const check_alignments: List<Align> = [:left, :right, :right, :right, :left]
 
 const missing = "-"
 
@@ -63,4 +68,31 @@ pub fn round_text(gauges: [Installation], round: RoundResult) -> Text {
   label = if round.number == 1 { "Round 1, baseline" } else { "\nRound {round.number}" }
   name = printf.replace_control_chars(round.name)
   "{label}: {name} ({round.ms} ms)\n{unicode.format_table(rows, alignments)}"
+}
+
+fn check_row(name: Str, check: Check) -> List<Text> {
+  [
+    name,
+    check.measured.map(signed) else missing,
+    check.reference.map(signed) else missing,
+    check.percent().map(percent => "{percent}%") else missing,
+    check.verdict.description,
+  ]
+}
+
+// A blank line and a table, or nothing if the round has no verdicts.
+pub fn checks_text(gauges: [Installation], checks: [Check?]) -> Text {
+  require gauges.size == checks.size
+
+  if checks.all(check => check is none) { return "" }
+  var rows: List<List<Text>> = [change_headings]
+  for index, gauge in gauges {
+    if checks[index] is some(check) { rows.push(check_row(gauge.name, check)) }
+  }
+
+  "\n{unicode.format_table(rows, check_alignments)}"
+}
+
+pub fn tally_text(tally: Tally) -> Text {
+  "\nChecks: {tally.passed} passed, {tally.failed} failed, {tally.unchecked} unchecked\n"
 }

@@ -105,6 +105,10 @@ pub fn parse(source: [u8]) -> Site {
   site
 }
 
+pub fn Site.has_checks(self) -> Bool {
+  @rounds.any(round => round.recovery or not round.calculated.is_empty())
+}
+
 // The change that's expected of a gauge, to the nearest tenth.
 pub fn Round.calculated_for(self, gauge: Str) -> Microstrain? {
   Microstrain.from_float(try @calculated.get(gauge), :half_up) else panic("a load is small")

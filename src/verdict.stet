@@ -14,3 +14,33 @@ pub type HighPercent = Int where 100 <= it <= 1000
 pub type Margin = Microstrain where 0 <= it <= 100
 
 Limits is Json
+
+pub table Verdict | description: Str {
+  unchecked       | "unchecked"
+  agrees          | "agrees"
+  high            | "high"
+  reversed        | "reversed"
+  low             | "low"
+}
+
+// A change and its calculated value.
+pub data Check { measured: Microstrain?, reference: Microstrain?, verdict: Verdict }
+
+// The measured strain as a percentage of the reference. No verdict depends on it.
+pub fn Check.percent(self) -> Int? {
+  (measured, reference) = (try @measured, try @reference)
+  measured.units.mul_div(100, reference.units, :half_up)
+}
+
+fn Limits.judge_change(self, change: Microstrain, calculated: Microstrain) -> Verdict {
+  (actual, expected) = if calculated < 0 { (-change, -calculated) } else { (change, calculated) }
+  if (actual - @margin) * 100 > expected * @high_percent { return :high }
+  if (actual + @margin) * 100 >= expected * @low_percent { return :agrees }
+  if expected == 0 { return :high }
+  if actual + @margin < 0 { :reversed } else { :low }
+}
+
+pub fn Limits.check_change(self, change: Microstrain?, calculated: Microstrain) -> Check {
+  verdict = change.map(actual => @judge_change(actual, calculated)) else :unchecked
+  Check { measured: change, reference: calculated, verdict }
+}
