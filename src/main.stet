@@ -38,7 +38,8 @@ fn print_survey(bridge: Site, options: Options) -> u8 {
     if options.check {
       checks = checker.check_round(changes)
       tally.add(checks)
-      io.write_stdout(report.checks_text(bridge.gauges, checks))
+      is_recovery = bridge.rounds[round.number - 1].recovery
+      io.write_stdout(report.checks_text(bridge.gauges, checks, is_recovery))
     }
   })
 

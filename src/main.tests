@@ -7,6 +7,12 @@ const viaduct: [u8] = embed "../examples/viaduct.json"
 const viaduct_report: [u8] = embed "../test/golden/viaduct.txt"
 const verdicts: [u8] = embed "../test/golden/verdicts.json"
 const verdicts_report: [u8] = embed "../test/golden/verdicts.txt"
+const trucks: [u8] = embed "../examples/load-test.json"
+const trucks_report: [u8] = embed "../test/golden/load-test.txt"
+const cycles: [u8] = embed "../test/golden/cycles.json"
+const cycles_report: [u8] = embed "../test/golden/cycles.txt"
+const limits: [u8] = embed "../test/golden/limits.json"
+const limits_report: [u8] = embed "../test/golden/limits.txt"
 
 fn with_site(contents: [u8], scene: fn()) {
   scenarios.run(main, autostart: false, () => {
@@ -167,15 +173,42 @@ test "a change that's high, low or reversed fails its check, with exit code 4" w
   })
 }
 
+test "a bridge that strains as calculated and recovers passes, with exit code 0" with scenarios {
+  with_site(trucks, () => {
+    expect run_command("site.json --check") == CommandResult { stdout: trucks_report.utf8_lossy() }
+  })
+}
+
+test "a missing change leaves its cycle unchecked, with exit code 1" with scenarios {
+  with_site(cycles, () => {
+    expect run_command("site.json --check")
+      == CommandResult { exit_code: 1, stdout: cycles_report.utf8_lossy() }
+  })
+}
+
+test "the file's limits apply, and a failed check outranks a missing change" with scenarios {
+  with_site(limits, () => {
+    expect run_command("site.json --check")
+      == CommandResult { exit_code: 4, stdout: limits_report.utf8_lossy() }
+  })
+}
+
 // A checked report, less its verdicts and their count.
 fn readings_in(checked: Str) -> Text {
   checked.split_text("\n\n").filter(part => part.starts_with("Round")).join("\n\n") + "\n"
 }
 
-test "without --check, the calculation is ignored" with scenarios {
-  with_site(verdicts, () => {
+test "without --check, the same readings are printed and nothing is judged" with scenarios {
+  (file, checked, exit_code) = each(
+    (verdicts, verdicts_report, 0),
+    (trucks, trucks_report, 0),
+    (cycles, cycles_report, 1),
+    (limits, limits_report, 1),
+  )
+
+  with_site(file, () => {
     expect run_command("site.json")
-      == CommandResult { stdout: readings_in(verdicts_report.utf8_lossy()) }
+      == CommandResult { exit_code, stdout: readings_in(checked.utf8_lossy()) }
   })
 }
 

@@ -20,6 +20,7 @@ const headings: List<Text> = [
 const alignments: List<Align> = [:left, :right, :right, :right, :right, :right, :left, :left]
 
 const change_headings: List<Text> = ["gauge", "change µε", "calculated µε", "ratio", "verdict"]
+const recovery_headings: List<Text> = ["gauge", "residual µε", "peak µε", "ratio", "verdict"]
 const check_alignments: List<Align> = [:left, :right, :right, :right, :left]
 
 const missing = "-"
@@ -81,11 +82,11 @@ fn check_row(name: Str, check: Check) -> List<Text> {
 }
 
 // A blank line and a table, or nothing if the round has no verdicts.
-pub fn checks_text(gauges: [Installation], checks: [Check?]) -> Text {
+pub fn checks_text(gauges: [Installation], checks: [Check?], is_recovery: Bool) -> Text {
   require gauges.size == checks.size
 
   if checks.all(check => check is none) { return "" }
-  var rows: List<List<Text>> = [change_headings]
+  var rows: List<List<Text>> = [if is_recovery { recovery_headings } else { change_headings }]
   for index, gauge in gauges {
     if checks[index] is some(check) { rows.push(check_row(gauge.name, check)) }
   }

@@ -1,5 +1,6 @@
 // The rules that judge one gauge's strain in a load test.
 import json { Json }
+import ./cycle { Cycle }
 import ./strain { Microstrain }
 
 pub data Limits {
@@ -21,9 +22,11 @@ pub table Verdict | description: Str {
   high            | "high"
   reversed        | "reversed"
   low             | "low"
+  recovered       | "recovered"
+  not_recovered   | "not recovered"
 }
 
-// A change and its calculated value.
+// A change and its calculated value, or a residual and its peak.
 pub data Check { measured: Microstrain?, reference: Microstrain?, verdict: Verdict }
 
 // The measured strain as a percentage of the reference. No verdict depends on it.
@@ -43,4 +46,17 @@ fn Limits.judge_change(self, change: Microstrain, calculated: Microstrain) -> Ve
 pub fn Limits.check_change(self, change: Microstrain?, calculated: Microstrain) -> Check {
   verdict = change.map(actual => @judge_change(actual, calculated)) else :unchecked
   Check { measured: change, reference: calculated, verdict }
+}
+
+pub fn Limits.check_recovery(self, change: Microstrain?, latest: Cycle?) -> Check {
+  (some(now), some(cycle)) = (change, latest)
+    else return Check { measured: none, reference: none, verdict: :unchecked }
+
+  residual = now - cycle.start
+  is_recovered = (residual.abs() - @margin) * 100 <= cycle.peak.abs() * @residual_percent
+  Check {
+    measured: residual,
+    reference: cycle.peak,
+    verdict: if is_recovered { :recovered } else { :not_recovered },
+  }
 }

@@ -50,3 +50,20 @@ test ratio {
   5, 0         => none
   none, 100    => none
 }
+
+fn recovery_from_ten(change: Microstrain?, peak: Microstrain?) -> Verdict {
+  Limits {}.check_recovery(change, peak.map(size => Cycle { start: 10, peak: size })).verdict
+}
+
+test recovery_from_ten {
+  none, 100   => :unchecked
+  10, none    => :unchecked
+  32, 100     => :recovered
+  32.1, 100   => :not_recovered
+  32, -100    => :recovered
+  -12, 100    => :recovered
+  -12.1, -100 => :not_recovered
+  32.1, 100.4 => :not_recovered  // The bound of 22.08 isn't rounded.
+  12, 0       => :recovered
+  7.9, 0      => :not_recovered
+}
