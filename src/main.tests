@@ -1,5 +1,8 @@
 // These tests run the real main on a simulated machine.
+import json
+import unicode
 import server/scenarios { CommandResult, run_command, start_command, write_file }
+import ./verdict { Limits }
 
 const footbridge: [u8] = embed "../examples/footbridge.json"
 const footbridge_report: [u8] = embed "../test/golden/footbridge.txt"
@@ -11,8 +14,8 @@ const trucks: [u8] = embed "../examples/load-test.json"
 const trucks_report: [u8] = embed "../test/golden/load-test.txt"
 const cycles: [u8] = embed "../test/golden/cycles.json"
 const cycles_report: [u8] = embed "../test/golden/cycles.txt"
-const limits: [u8] = embed "../test/golden/limits.json"
-const limits_report: [u8] = embed "../test/golden/limits.txt"
+const strict: [u8] = embed "../test/golden/limits.json"
+const strict_report: [u8] = embed "../test/golden/limits.txt"
 
 fn with_site(contents: [u8], scene: fn()) {
   scenarios.run(main, autostart: false, () => {
@@ -187,9 +190,9 @@ test "a missing change leaves its cycle unchecked, with exit code 1" with scenar
 }
 
 test "the file's limits apply, and a failed check outranks a missing change" with scenarios {
-  with_site(limits, () => {
+  with_site(strict, () => {
     expect run_command("site.json --check")
-      == CommandResult { exit_code: 4, stdout: limits_report.utf8_lossy() }
+      == CommandResult { exit_code: 4, stdout: strict_report.utf8_lossy() }
   })
 }
 
@@ -203,7 +206,7 @@ test "without --check, the same readings are printed and nothing is judged" with
     (verdicts, verdicts_report, 0),
     (trucks, trucks_report, 0),
     (cycles, cycles_report, 1),
-    (limits, limits_report, 1),
+    (strict, strict_report, 1),
   )
 
   with_site(file, () => {
@@ -248,5 +251,156 @@ test "lost output is exit code 3 even if a check fails" with scenarios {
     process = start_command("site.json --check")
     process.close_output()
     expect process.wait_for_exit(1m) == 3
+  })
+}
+
+// A generated load test of two gauges. Its strains are in tenths.
+type Tenths = Int where -1500 <= it <= 1500
+type Die = Int where 1 <= it <= 6
+data GaugePlan { load: Tenths, calculated: Tenths?, die: Die }  // A 4 breaks the wire.
+data RoundPlan { is_off: Bool, gauges: [GaugePlan; 2] }
+type Plan = List<RoundPlan> where 3 <= it.size <= 8
+
+// The last round is always one, so that there's something to check.
+fn is_recovery(plan: Plan, at: Int) -> Bool { at >= 2 and (plan[at].is_off or at == plan.size - 1) }
+
+// With no limits, the file has none of the fields that --check uses.
+fn planned_site(plan: Plan, limits: Limits?) -> Text {
+  var rounds = List<Text>()
+  for at, round in plan {
+    var load = Map<Text, F64>(), calculated = Map<Text, F64>(), broken = List<Text>()
+    for number, gauge in round.gauges {
+      if gauge.die == 4 { broken.push("g{number}") }
+      if at == 0 { continue }
+      load["g{number}"] = F64(gauge.load) / 10.0
+      if gauge.calculated is some(tenths) and not is_recovery(plan, at) {
+        calculated["g{number}"] = F64(tenths) / 10.0
+      }
+    }
+
+    plain = json.object().put("name", "r").put("load", load).put("broken_wires", broken)
+    rounds.push(
+      if limits is none {
+        plain.finish()
+      } else {
+        plain.put("calculated", calculated).put("recovery", is_recovery(plan, at)).finish()
+      }
+    )
+  }
+
+  """
+    \{{limits.map(given => `"limits": ` + json.encode(given) + ",") else ""}
+     "gauges": [\{"name": "g0", "gauge_factor": 3.304, "pitch_hz": 905},
+                \{"name": "g1", "gauge_factor": 4.062, "pitch_hz": 810}],
+     "rounds": [{rounds.join(", ")}]}
+    """
+}
+
+// A gauge's change in each round of a report, in tenths.
+fn printed_changes(stdout: Str, number: Int) -> List<Int?> {
+  rows = stdout.lines().filter(line => line.starts_with("g{number}"))
+  rows.map(row => row.words().list()[4].replace(".", "").to_int())
+}
+
+// The model follows README.md's words, and shares no code with the checks.
+data ModelRow { second: Int?, third: Int?, verdict: Text }
+
+fn model_change(limits: Limits, change: Int?, calculated: Int) -> ModelRow {
+  tenths = change else return ModelRow { second: none, third: calculated, verdict: "unchecked" }
+  flip = if calculated < 0 { -1 } else { 1 }
+  (thousandths, margin) = (flip * tenths * 100, limits.margin.units * 100)
+  lowest = flip * calculated * limits.low_percent - margin
+  highest = flip * calculated * limits.high_percent + margin
+  verdict = if lowest <= thousandths <= highest {
+    "agrees"
+  } else if thousandths > highest or calculated == 0 {
+    "high"
+  } else if thousandths < -margin {
+    "reversed"
+  } else {
+    "low"
+  }
+
+  ModelRow { second: change, third: calculated, verdict }
+}
+
+fn model_recovery(limits: Limits, plan: Plan, changes: [Int?], at: Int) -> ModelRow {
+  var end = at
+  while is_recovery(plan, end) { end -= 1 }
+  var before = end
+  while before > 0 and not is_recovery(plan, before) { before -= 1 }
+  unchecked = ModelRow { second: none, third: none, verdict: "unchecked" }
+  start = changes[before] else return unchecked
+  residual = (changes[at] else return unchecked) - start
+  var peak = 0
+  for round in before + 1..=end {
+    movement = (changes[round] else return unchecked) - start
+    if movement.abs() > peak.abs() { peak = movement }
+  }
+
+  allowed = peak.abs() * limits.residual_percent / 100 + limits.margin.units
+  verdict = if residual.abs() <= allowed { "recovered" } else { "not recovered" }
+  ModelRow { second: residual, third: peak, verdict }
+}
+
+fn model_strain(strain: Int?) -> Text {
+  tenths = strain else return "-"
+  "{["-", "", "+"][tenths.sign() + 1]}{tenths.abs() / 10}.{tenths.abs() % 10}"
+}
+
+fn ModelRow.cells(self, number: Int) -> List<Text> {
+  ratio = if @second is some(second) and @third is some(third) and third != 0 {
+    "{(second * third).sign() * ((200 * second.abs() + third.abs()) / (2 * third.abs()))}%"
+  } else {
+    "-"
+  }
+
+  ["g{number}", model_strain(@second), model_strain(@third), ratio, @verdict]
+}
+
+// What --check should give, going by the report of a run without it.
+fn model_check(plan: Plan, limits: Limits, plain: CommandResult) -> CommandResult {
+  var stdout = "", given = List<Text>()
+  for at, readings in plain.stdout.trim().split_text("\n\n").list() {
+    (second, third) = if is_recovery(plan, at) {
+      ("residual", "peak")
+    } else {
+      ("change", "calculated")
+    }
+
+    var rows: List<List<Text>> = [["gauge", "{second} µε", "{third} µε", "ratio", "verdict"]]
+    for number, gauge in plan[at].gauges {
+      if at == 0 { continue }
+      changes = printed_changes(plain.stdout, number)
+      row = if is_recovery(plan, at) {
+        model_recovery(limits, plan, changes, at)
+      } else {
+        model_change(limits, changes[at], gauge.calculated else continue)
+      }
+
+      rows.push(row.cells(number))
+      given.push(row.verdict)
+    }
+
+    stdout.add("{readings}\n\n")
+    if rows.size > 1 {
+      stdout.add("{unicode.format_table(rows, [:left, :right, :right, :right])}\n")
+    }
+  }
+
+  passed = given.count(verdict => verdict == "agrees" or verdict == "recovered")
+  unchecked = given.count(verdict => verdict == "unchecked")
+  failed = given.size - passed - unchecked
+  stdout.add("Checks: {passed} passed, {failed} failed, {unchecked} unchecked\n")
+  CommandResult { exit_code: if failed > 0 { 4 } else { plain.exit_code }, stdout }
+}
+
+test "checking adds a model's verdicts to a report, and alters nothing in it" (
+  plan: Plan,
+  limits: Limits,
+) with scenarios {
+  with_site(planned_site(plan, limits), () => {
+    write_file("plain.json", planned_site(plan, none))
+    expect run_command("site.json --check") == model_check(plan, limits, run_command("plain.json"))
   })
 }
