@@ -7,12 +7,60 @@ pub data Cycle {
   peak: Microstrain,   // the movement from there of greatest size, the earliest in a tie
 }
 
+// Every round so far. The latest cycle is the rounds `first..end`, and `peak_at` is its peak's.
+pub spec data History {
+  changes: List<Microstrain?> = [],
+  are_loaded: List<Bool> = [],
+  first: Int = 0,
+  end: Int = 0,
+  peak_at: Int = 0,
+}
+
+spec fn History.marks_latest_cycle(self) -> Bool {
+  0 <= @first <= @end <= @changes.size
+    and @are_loaded.size == @changes.size
+    and (@first == 0 or (@first < @end and not @are_loaded[@first - 1]))
+    and every at in @first..@changes.size { @are_loaded[at] == (at < @end) }
+}
+
+// Whether there was a change just before the latest cycle, and in each of its rounds.
+pub spec fn History.is_complete(self) -> Bool {
+  0 < @first <= @end <= @changes.size and every at in @first - 1..@end { @changes[at] is not none }
+}
+
+spec fn size_of(tenths: Int) -> Int { max(tenths, -tenths) }
+
+spec fn History.gives(self, cycle: Cycle) -> Bool {
+  0 < @first <= @peak_at < @end <= @changes.size
+    and @changes[@first - 1] == cycle.start
+    and every at in @first..@end {
+      @changes[at] is some(change)
+        and if at < @peak_at {
+          size_of(change.units - cycle.start.units) < size_of(cycle.peak.units)
+        } else if at == @peak_at {
+          change.units - cycle.start.units == cycle.peak.units
+        } else {
+          size_of(change.units - cycle.start.units) <= size_of(cycle.peak.units)
+        }
+    }
+}
+
 pub type Tracker {
   // None before the first cycle, or if a change was missing in the latest one or just before it.
   pub readonly latest: Cycle?,
   last_change: Microstrain?,
   was_loaded: Bool,
+  pub readonly history: ProofOnly<History> = proof_only(History {}),
 }
+  claim @history.marks_latest_cycle()
+  claim (@latest is not none) == @history.is_complete()
+  claim if @latest is some(cycle) { @history.gives(cycle) }
+  claim @was_loaded == (@history.are_loaded.last() else false)
+  claim if @history.changes.last() is some(change) {
+    @last_change == change
+  } else {
+    @last_change is none
+  }
 
 pub fn Tracker.new() -> Tracker {
   Tracker { latest: none, last_change: none, was_loaded: false }
@@ -26,6 +74,24 @@ fn Tracker.cycle_with(self, change: Microstrain?) -> Cycle? {
 }
 
 pub fn Tracker.add_round(edit self, change: Microstrain?, is_loaded: Bool) {
+  claim @history.changes == old @history.changes + [change]
+  claim @history.are_loaded == old @history.are_loaded + [is_loaded]
+
   latest = if is_loaded { @cycle_with(change) } else { @latest }
-  self = Tracker { latest, last_change: change, was_loaded: is_loaded }
+  spec at = @history.changes.size
+  spec is_first = is_loaded and not @was_loaded
+  spec history = History {
+    changes: @history.changes + [change],
+    are_loaded: @history.are_loaded + [is_loaded],
+    first: if is_first { at } else { @history.first },
+    end: if is_loaded { at + 1 } else { @history.end },
+    peak_at: if is_first or latest != @latest { at } else { @history.peak_at },
+  }
+
+  self = Tracker {
+    latest,
+    last_change: change,
+    was_loaded: is_loaded,
+    history: proof_only(history),
+  }
 }

@@ -6,7 +6,17 @@ import ./verdict { Check }
 
 pub data Tally { passed: Int = 0, failed: Int = 0, unchecked: Int = 0 }
 
+spec fn passes(check: Check?) -> Bool { check?.verdict is some(:agrees | :recovered) }
+
+pub spec fn has_failed(check: Check?) -> Bool {
+  check is some(given) and given.verdict != :unchecked and not passes(check)
+}
+
 pub fn Tally.add(edit self, checks: [Check?]) {
+  claim @passed == old @passed + checks.count(check => passes(check))
+  claim @unchecked == old @unchecked + checks.count(check => check?.verdict == :unchecked)
+  claim @failed == old @failed + checks.count(check => has_failed(check))
+
   for check in checks {
     match check?.verdict else continue {
       :agrees | :recovered => @passed += 1
@@ -17,6 +27,14 @@ pub fn Tally.add(edit self, checks: [Check?]) {
 }
 
 pub type LoadTest { site: read Site, trackers: List<Tracker>, rounds_done: Int = 0 }
+  // Each gauge has been followed through every round so far.
+  claim @trackers.size == @site.gauges.size and 0 <= @rounds_done <= @site.rounds.size
+  claim every tracker in @trackers {
+    tracker.history.are_loaded.size == @rounds_done
+      and every at, is_loaded in tracker.history.are_loaded {
+        is_loaded == (at > 0 and not @site.rounds[at].recovery)
+      }
+  }
 
 pub fn LoadTest.new(site: Site) -> LoadTest {
   LoadTest { site, trackers: List.filled(site.gauges.size, Tracker.new()) }
@@ -24,8 +42,33 @@ pub fn LoadTest.new(site: Site) -> LoadTest {
 
 // Judges the site's next round. The changes and the result are in the order of its gauges, and a
 // gauge that gets no verdict has none.
-pub fn LoadTest.check_round(edit self, changes: [Microstrain?]) -> List<Check?> {
+pub fn LoadTest.check_round(edit self, changes: [Microstrain?]) -> List<Check?> uses nothing {
   require changes.size == @site.gauges.size
+  claim identical(@site, old @site) and @rounds_done == old @rounds_done + 1
+  claim every number, tracker in @trackers {
+    tracker.history.changes == (old @trackers)[number].history.changes + [changes[number]]
+  }
+
+  // Each gauge is judged on its own changes and its own calculation, by the site's limits.
+  claim result.size == changes.size
+  claim every number, check in result {
+    judged = @site.rounds[old @rounds_done]
+    if judged.recovery {
+      check == @site.limits.check_recovery(changes[number], @trackers[number].latest)
+    } else if judged.calculated_for(@site.gauges[number].name) is some(calculated) {
+      check == @site.limits.check_change(changes[number], calculated)
+    } else {
+      check is none
+    }
+  }
+
+  // No check passes unless every reading that it rests on gave a change.
+  claim every number, check in result {
+    if passes(check) {
+      changes[number] is not none
+        and (not @site.rounds[old @rounds_done].recovery or @trackers[number].history.is_complete())
+    }
+  }
 
   round = @site.rounds[@rounds_done]
   is_loaded = @rounds_done > 0 and not round.recovery

@@ -80,6 +80,14 @@ pub fn parse(source: [u8]) -> Site {
     every _, load in result.rounds[0].load { load == 0.0 }
   }
 
+  // A recovery round always has a cycle to judge, and only a loaded round has a calculation.
+  claim if succeeds {
+    every index, round in result.rounds {
+      (index >= 2 or not round.recovery)
+        and (round.calculated.is_empty() or (index > 0 and not round.recovery))
+    }
+  }
+
   site = json.decode_strict<Site>(source)
   var names = Set<Text>()
   for gauge in site.gauges {
@@ -144,4 +152,19 @@ pub fn Site.sensors(self, round: Round) -> List<Sensor> {
       celsius: if broken_thermistors.has(gauge.name) { none } else { celsius },
     }
   })
+}
+
+// The fields that are there for the checks never reach the simulation.
+pub proof fn checks_move_no_wire(
+  site: Site,
+  round: Round,
+  other_site: Site,
+  calculated: Map<Text, Load>,
+  is_recovery: Bool,
+) {
+  require identical(other_site.gauges, site.gauges)
+  claim identical(
+    other_site.sensors(Round { ..round, calculated, recovery: is_recovery }),
+    site.sensors(round),
+  )
 }

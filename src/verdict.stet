@@ -35,6 +35,19 @@ pub fn Check.percent(self) -> Int? {
   measured.units.mul_div(100, reference.units, :half_up)
 }
 
+// README.md's five rules in their order, worked out in thousandths of a microstrain.
+spec fn Limits.rule_for(self, change: Microstrain?, calculated: Microstrain) -> Verdict {
+  measured = change else return :unchecked
+  sign = if calculated < 0 { -1 } else { 1 }
+  actual = sign * measured.units * 100
+  margin = @margin.units * 100
+  lowest = sign * calculated.units * @low_percent - margin
+  highest = sign * calculated.units * @high_percent + margin
+  if lowest <= actual <= highest { return :agrees }
+  if actual > highest or calculated == 0 { return :high }
+  if actual < -margin { :reversed } else { :low }
+}
+
 fn Limits.judge_change(self, change: Microstrain, calculated: Microstrain) -> Verdict {
   (actual, expected) = if calculated < 0 { (-change, -calculated) } else { (change, calculated) }
   if (actual - @margin) * 100 > expected * @high_percent { return :high }
@@ -44,11 +57,34 @@ fn Limits.judge_change(self, change: Microstrain, calculated: Microstrain) -> Ve
 }
 
 pub fn Limits.check_change(self, change: Microstrain?, calculated: Microstrain) -> Check {
+  claim result.measured == change and result.reference == calculated
+  claim result.verdict == @rule_for(change, calculated)
+
+  // Whatever the limits, a gauge that strained as calculated passes. One that gave no change, or
+  // went the wrong way by more than the margin, doesn't.
+  claim if change == calculated { result.verdict == :agrees }
+  claim if result.verdict == :agrees {
+    change is some(actual)
+      and (calculated < 0 or actual.units >= -@margin.units)
+      and (calculated > 0 or actual.units <= @margin.units)
+  }
+
   verdict = change.map(actual => @judge_change(actual, calculated)) else :unchecked
   Check { measured: change, reference: calculated, verdict }
 }
 
 pub fn Limits.check_recovery(self, change: Microstrain?, latest: Cycle?) -> Check {
+  claim if change is some(unloaded) and latest is some(judged) {
+    allowed = judged.peak.abs().units * @residual_percent + @margin.units * 100
+    result.measured is some(left)
+      and left == unloaded - judged.start
+      and result.reference == judged.peak
+      and result.verdict
+        == if -allowed <= left.units * 100 <= allowed { :recovered } else { :not_recovered }
+  } else {
+    result.verdict == :unchecked and result.measured is none and result.reference is none
+  }
+
   (some(now), some(cycle)) = (change, latest)
     else return Check { measured: none, reference: none, verdict: :unchecked }
 
