@@ -1,6 +1,6 @@
 # vwire
 
-Reads the vibrating wire strain gauges of a simulated bridge. For each gauge it sweeps a coil to pluck the wire, times the zero crossings of the fading note, and prints the temperature-corrected strain and its change from the unloaded baseline. After a gauge's first good reading, it sweeps only around the last pitch.
+Reads the vibrating wire strain gauges of a simulated bridge. For each gauge it sweeps a coil to pluck the wire, times the zero crossings of the fading note, and prints the temperature-corrected strain and its change from the unloaded baseline. After a gauge's first good reading, it sweeps only around the last pitch. With `--check`, it also says whether the bridge strained as calculated, and recovered afterwards.
 
     stet build -o tmp/vwire
     tmp/vwire examples/footbridge.json
@@ -19,10 +19,10 @@ soffit   845.344     19.5     2360.0     +209.9      93%  narrow+full  ok
 
 The time of a round is the simulated board's. Quality is 100% for perfectly even cycles, and 0% for the most uneven that are accepted. A typical reading is within 0.1 Hz, and "Fading notes" below gives the worst that were measured.
 
-examples/viaduct.json has hum, overtones and broken gauges. `--seed N` gives other noise and timing. The exit code is 0 if every gauge gave a change in every round, 1 if any didn't, 2 for a bad file or command line, and 3 if output was lost.
+examples/viaduct.json has hum, overtones and broken gauges. `--seed N` gives other noise and timing. The exit code is 0 if every gauge gave a change in every round, 1 if any didn't, 2 for a bad file or command line, and 3 if output was lost. With `--check` it's 4 if any check failed, unless output was lost.
 
 ## The file
-It's JSON, with `gauges`, `rounds` and an optional `mains_hz` of 50 (the default) or 60. The first round is the baseline, and can't have a load.
+It's JSON, with `gauges`, `rounds`, optional `limits` (see "Checking a load test") and an optional `mains_hz` of 50 (the default) or 60. The first round is the baseline, and can't have a load.
 
 | A gauge's field | Default | Meaning |
 |-|-|-|
@@ -42,8 +42,107 @@ It's JSON, with `gauges`, `rounds` and an optional `mains_hz` of 50 (the default
 | `celsius` | 20 | The temperature of every gauge, from -40 to 85 |
 | `load` | none | The microstrain at each named gauge, within ±1,000,000. Stretching is positive |
 | `broken_wires`, `broken_thermistors` | none | Lists of gauges that have that fault in this round |
+| `calculated` | none | The expected change of each named gauge, in microstrain within ±1,000,000. It's rounded to a tenth |
+| `recovery` | false | Whether the test load is off. Any `load` in such a round simulates the strain that remains |
 
 Strain is `gauge_factor × f²/1000 + thermal_factor × (°C − 20)`. That includes the wire's own tension, so it's the change that you compare with a load calculation.
+
+## Checking a load test
+    tmp/vwire examples/load-test.json --check
+
+That file puts two trucks on a bridge, then four, and takes them off again.
+
+```json
+{
+  "gauges": [
+    {"name": "deck", "gauge_factor": 3.304, "pitch_hz": 905},
+    {"name": "soffit", "gauge_factor": 3.304, "pitch_hz": 810}
+  ],
+  "rounds": [
+    {"name": "empty", "celsius": 12},
+    {"name": "two trucks", "celsius": 14, "load": {"deck": -42, "soffit": 93},
+     "calculated": {"soffit": 100.04999, "deck": -47.25}},
+    {"name": "four trucks", "celsius": 17, "load": {"deck": -85, "soffit": 188},
+     "calculated": {"soffit": 200}},
+    {"name": "trucks off", "celsius": 19, "load": {"soffit": 11}, "recovery": true}
+  ]
+}
+```
+
+A round that has verdicts gets a second table, and the output ends with their count.
+
+```
+Round 1, baseline: empty (877 ms)
+gauge   pitch Hz  temp °C  strain µε  change µε  quality  sweep  status
+deck     907.924     12.0     2706.0        0.0      93%  full   ok
+soffit   813.262     12.0     2167.6        0.0      92%  full   ok
+
+Round 2: two trucks (310 ms)
+gauge   pitch Hz  temp °C  strain µε  change µε  quality  sweep   status
+deck     900.170     14.0     2664.1      -41.9      97%  narrow  ok
+soffit   829.598     14.0     2260.7      +93.1      96%  narrow  ok
+
+gauge   change µε  calculated µε  ratio  verdict
+deck        -41.9          -47.3    89%  agrees
+soffit      +93.1         +100.0    93%  agrees
+
+Round 3: four trucks (310 ms)
+gauge   pitch Hz  temp °C  strain µε  change µε  quality  sweep   status
+deck     891.794     17.0     2621.1      -84.9      96%  narrow  ok
+soffit   845.576     17.0     2355.8     +188.2      95%  narrow  ok
+
+gauge   change µε  calculated µε  ratio  verdict
+soffit     +188.2         +200.0    94%  agrees
+
+Round 4: trucks off (749 ms)
+gauge   pitch Hz  temp °C  strain µε  change µε  quality  sweep        status
+deck     905.353     19.0     2706.0        0.0      97%  narrow       ok
+soffit   812.448     19.0     2178.7      +11.1      95%  narrow+full  ok
+
+gauge   residual µε  peak µε  ratio  verdict
+deck            0.0    -84.9     0%  recovered
+soffit        +11.1   +188.2     6%  recovered
+
+Checks: 5 passed, 0 failed, 0 unchecked
+```
+
+Only "agrees" and "recovered" pass. "unchecked" neither passes nor fails, and its row has "-" for every number but the calculated. The missing change behind it still gives exit code 1, if nothing failed.
+
+The ratio is the second column over the third, as a whole percentage, or "-" if the third is zero. Verdicts use the strains as printed and never the rounded ratio, so two rows with the same ratio can differ. Ratios and calculated changes are rounded with halves away from zero.
+
+| A field of `limits` | Default | Meaning |
+|-|-|-|
+| `low_percent` | 60 | The least change that agrees, as a whole percentage of the calculated, from 0 to 100 |
+| `high_percent` | 110 | The greatest, from 100 to 1000 |
+| `residual_percent` | 20 | The greatest residual, as a whole percentage of the peak, from 0 to 100 |
+| `margin` | 2 | The microstrain allowed for reading error, from 0 to 100, in tenths |
+
+### Against the calculation
+Each gauge named in a round's `calculated` gets the first of these verdicts that applies. If its calculated change is negative, it's judged with the signs of both changes flipped.
+
+1. "unchecked" if it has no change in this round.
+2. "agrees" if the change is from `low_percent` of the calculated, less the margin, to `high_percent` of it, plus the margin, ends included.
+3. "high" if it's above that, or the calculated is zero.
+4. "reversed" if it's below minus the margin.
+5. "low".
+
+### Recovery
+In a recovery round, every gauge gets a verdict on the latest *cycle*, which is an unbroken run of rounds that are neither round 1 nor recovery rounds. So recovery rounds in a row judge the same cycle.
+
+A gauge's *movement* is its change, less its change in the round just before the cycle. The *peak* is its movement of greatest size in the cycle, the earliest in a tie, and the *residual* is its movement now. So strain that an earlier cycle left behind doesn't count against this one.
+
+1. "unchecked" if a change is missing now, just before the cycle, or from even one round of the cycle.
+2. "recovered" if the residual's size is at most `residual_percent` of the peak's size, plus the margin.
+3. "not recovered".
+
+### Files that are refused
+These give exit code 2 before any reading:
+- a value out of range, or an unknown gauge in `calculated`
+- a calculated change in round 1 or in a recovery round
+- a recovery round that's first or second
+- `--check` on a file with no calculated change and no recovery round.
+
+Without `--check`, the fields `calculated`, `recovery` and `limits` are still validated, and otherwise ignored.
 
 ## Which signals have to be read
 A poor signal may be rejected, but one that's at least this good has to be read, to within 1 Hz. That's so in the first round and after any move of its pitch, provided that the pitch is at least 1 Hz inside the gauge's range. A wider range is swept faster, and so plucks more weakly.
@@ -77,8 +176,10 @@ The microstrain are those of one reading, at a gauge factor of 3.304. A hertz is
 ## How it's built
 src/reader.stet is the driver. It sees only the port in src/board.stet: a multiplexer, a coil, a 16-bit timer at 4 MHz, a queue of 32 captured edges and a thermistor. src/simulation/ implements that port, by driving a model of each wire sample by sample. src/gate.stet pairs the edges of 100 ms into pulses, and src/note.stet turns those into a pitch, or rejects them.
 
+For `--check`, src/verdict.stet has the rules, src/cycle.stet follows each gauge's cycles, and src/load_test.stet applies both to each round.
+
 ## What's proved
-The proofs are about the reader, and hold whatever the board answers unless they say otherwise. They start at the board's port and end at each round's list of measurements.
+The proofs about the reader hold whatever the board answers unless they say otherwise. They start at the board's port and end at each round's list of measurements.
 
 - **No stale crossings.** The reader takes no crossing until it has selected that gauge, stopped the coil, waited 8 ms and then cleared the queue. No other code selects a gauge, drives the coil or takes a crossing. That the amplifier has recovered in 8 ms is only tested, with the simulated board's loudest echo.
 - **True times.** A gate's pulses are exactly the rising and falling edges that it took from its 100 ms, each at its true time, however often the timer wraps. A gate in which the board reports a lost edge gives no pitch. The times assume that the timer is read, and each edge collected, within one wrap (16 ms). The reader's part in that is proved: during a gate it reads the timer after each capture, and pauses only at an empty queue, for at most 1 ms. The board's part is assumed.
@@ -90,11 +191,20 @@ The proofs are about the reader, and hold whatever the board answers unless they
 - **The strain.** It's the formula above, to the nearest tenth, of that measurement's own pitch and temperature and that gauge's factors. There's a strain exactly when there's both a pitch and a temperature. A higher pitch never gives less strain, and a pitch that moved by just what the thermal factor gives for a change of temperature gives the same strain. Turning the thermistor's reading into degrees is only tested.
 - **The change.** It's the strain less the same gauge's strain in the first round. Later rounds never alter that baseline, and a file whose first round has a load is never accepted.
 
+The proofs about `--check` start at each round's list of changes and its rounded calculated changes, and end at the verdicts and their count.
+
+- **Verdicts.** Each gauge gets just the verdict that the rules above give, from its own changes and the file's limits. That includes finding the latest cycle, its peak and the residual. Whatever the limits, a change that equals the calculated agrees, and one that goes the wrong way by more than the margin doesn't.
+- **Missing readings.** No check passes unless the gauge gave a change in that round. A recovery also needs one just before the cycle, and in every round of it.
+- **The count.** Each of a round's verdicts is counted once, and only "agrees" and "recovered" as passed.
+- **Checking leaves the readings alone.** The code that checks can't use the board or edit a change, and the simulated gauges are the same whatever `calculated`, `recovery` and `limits` say.
+- **Misplaced fields.** A file is never accepted with a recovery round first or second, or with a calculated change in round 1 or a recovery round.
+
 ## What's only tested
 - **That a reported pitch is the wire's own,** and not an overtone or a note that hum has bent. Generated wires, in every range and from loud to faint, have to give their own pitch or no reading.
 - **That refusing a note that sags keeps a pitch within 1 Hz.** Generated wires with little noise are tried at the faintest level at which they're read, and test/fading.sh tries 18,000 readings of short notes with up to the default hum and noise. It isn't always so, as "Fading notes" shows.
 - **That a good signal is read.** Generated wires that meet the table of signals have to be read to 1 Hz, and test/jumps.sh tries 32,000 readings in the table's hardest corner. Plucks can cancel by chance, so a failure is very rare and not impossible.
 - **That a change is the load that was applied.** test/run.sh checks 20,000 readings to 2 microstrain.
+- **That `--check` prints the right verdicts beside the same readings,** which takes in rounding the calculated changes, handing each round's changes to the checks, the ratios and exit code 4. Generated load tests are compared with a model's verdicts on a plain run, and test/check.sh tries 8,000 checks.
 - The quality figure, the reason that's given for a dead gauge, the simulation, the rest of reading the file, and passing the measurements on to the printed tables and the exit code.
 
 ## What's checked as it runs
