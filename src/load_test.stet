@@ -8,7 +8,7 @@ pub data Tally { passed: Int = 0, failed: Int = 0, unchecked: Int = 0 }
 
 spec fn passes(check: Check?) -> Bool { check?.verdict is some(:agrees | :recovered) }
 
-pub spec fn has_failed(check: Check?) -> Bool {
+spec fn has_failed(check: Check?) -> Bool {
   check is some(given) and given.verdict != :unchecked and not passes(check)
 }
 
