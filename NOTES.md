@@ -1,7 +1,7 @@
 # Notes
 
 ## Open questions
-None.
+- **Should `--late-baseline` ever take a baseline under load?** Its ticket says "its next reading that gives one", but rule 6 allows only an unloaded reading. Here rule 6 wins, so a gauge waits for a round that puts no load on it. Otherwise one that was first read under 110 microstrain would show 0.0 then, and -110.0 with the status "ok" once the bridge was empty.
 
 ## Rules that must always hold
 1. No reading contains a crossing that was captured while the coil was driven, or that came from the previous gauge.
@@ -14,9 +14,11 @@ None.
 8. A note that's refused for fading never gives a strain, a baseline or the center of a narrow sweep.
 9. No check passes unless every reading that it rests on gave a change.
 10. Checking never alters a reading, a baseline or a change.
+11. Once a gauge has a baseline, nothing replaces it during the run.
+12. `--late-baseline` alters no pitch, temperature or strain, and no row of a gauge that gave a strain in round 1.
 
 ## Other rules
-- Nothing is saved between runs, so each run's first round is its baseline.
+- Nothing is saved between runs, so each run takes its own baselines.
 - The corrected strain is the strain due to load, so the concrete's free expansion is taken out along with the wire's.
 - A narrow sweep covers 3% to each side of the last good pitch, and accepts only a pitch in that band.
 - Every sweep also passes through a half and a third of its band, to wake the fundamental of a slack wire.
@@ -25,7 +27,8 @@ None.
 - If the full sweep after a failed narrow one fails or gives a quality below 80%, it's repeated, since two plucks can cancel. While the periods stay inconsistent, there are up to five full sweeps, which take about 4 s.
 - The reader times up to five gates of 100 ms after a pluck, while an overtone or uneven periods may still clear up.
 - "Dead" means that there was no trustworthy pitch in this round, and the reason follows it. The gauge is tried again in the next round, starting around its last good pitch.
-- A gauge that gave no strain in the first round shows "no baseline", and has no change for the rest of the run.
+- A gauge that gave no strain in the first round shows "no baseline", and has no change for the rest of the run. With `--late-baseline`, that lasts only until it gives a strain in a round that puts no load on it.
+- For a late baseline, a gauge is unloaded if the round's `load` leaves it out or gives it exactly 0, whatever the other gauges bear and whatever earlier rounds did. Strain that remains in a recovery round counts as load. `recovery` and `calculated` have no say, by rule 10.
 - A gauge whose thermistor is broken shows its pitch, and no strain.
 - Rounds are taken to be far enough apart that every wire starts at rest.
 - A calculated change has to be in range before it's rounded, so 1,000,000.04 is refused. It's rounded as written if it has up to 15 significant digits, and otherwise from the nearest 64-bit float.
