@@ -8,23 +8,24 @@ pub data Measurement {
   reading: Reading,
   celsius: Celsius?,
   strain: Microstrain?,
-  change: Microstrain?,  // since the baseline
+  change: Microstrain?,    // since the baseline
+  is_late_baseline: Bool,  // whether this strain became the baseline, after the first round
 }
 
-// A gauge that gave no strain while the bridge was unloaded never gets a baseline, since a later
-// one would hide the load that was on it then.
+// A gauge has no baseline until it gives a strain while it's unloaded, since any other would hide
+// the load that was on it then.
 pub type Gauge {
   pub readonly channel: Channel,
   pub readonly calibration: Calibration,
   pub readonly baseline: Microstrain?,
 }
 
-// Whether all that's changed since `earlier` is the last good pitch.
-pub spec fn Gauge.is_same_as(self, earlier: Gauge) -> Bool {
+// Whether all that's changed since `earlier` is the last good pitch, or a baseline that it lacked.
+pub spec fn Gauge.follows(self, earlier: Gauge) -> Bool {
   @channel.number == earlier.channel.number
     and @channel.range == earlier.channel.range
     and @calibration == earlier.calibration
-    and @baseline == earlier.baseline
+    and (earlier.baseline is none or @baseline == earlier.baseline)
 }
 
 // Whether the change is the strain less this baseline, or is missing because one of those is.
@@ -59,13 +60,17 @@ pub fn Gauge.zero(take channel: Channel, calibration: Calibration) -> (Gauge, Me
   }
 
   var gauge = Gauge { channel, calibration, baseline: none }
-  first = gauge.measure()
+  first = gauge.measure(may_zero: false)
   gauge.baseline = first.strain
   (gauge, Measurement { ..first, change: gauge.change(first.strain) })
 }
 
-pub fn Gauge.measure(edit self) -> Measurement {
-  claim @is_same_as(old self)
+// With `may_zero`, a gauge that has no baseline takes this strain as one. It has to be unloaded.
+pub fn Gauge.measure(edit self, may_zero: Bool) -> Measurement {
+  claim @follows(old self)
+  claim result.is_late_baseline
+    == (may_zero and (old @baseline) is none and result.strain is not none)
+  claim @baseline == if result.is_late_baseline { result.strain } else { old @baseline }
   claim is_measured_now(result, @calibration) and result.is_from(@baseline)
 
   // It reads this gauge and no other.
@@ -83,7 +88,9 @@ pub fn Gauge.measure(edit self) -> Measurement {
   reading = @channel.read()
   celsius = thermistor.celsius(Board.thermistor())
   strain = @corrected_strain(reading, celsius)
-  Measurement { reading, celsius, strain, change: @change(strain) }
+  is_late_baseline = may_zero and @baseline is none and strain is not none
+  if is_late_baseline { @baseline = strain }
+  Measurement { reading, celsius, strain, change: @change(strain), is_late_baseline }
 }
 
 fn Gauge.corrected_strain(self, reading: Reading, celsius: Celsius?) -> Microstrain? {

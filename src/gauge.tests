@@ -6,7 +6,7 @@ import ./sweep { Band }
 const calibration = Calibration { gauge_factor: 4, thermal_factor: 2 }
 
 // Measures a gauge in each of these states in turn. The first is its baseline.
-fn history(states: [Sensor]) -> List<Measurement> {
+fn history(states: [Sensor], may_zero: Bool = false) -> List<Measurement> {
   var rig = Rig.new(50.0, 1)
   rig.connect([states[0]])
   channel = Channel.new(0, Band { low: 450_000, high: 1_200_000 })
@@ -14,7 +14,7 @@ fn history(states: [Sensor]) -> List<Measurement> {
   var gauge = copy zeroed, measurements: List<Measurement> = [first]
   for state in states[1..] {
     rig.connect([state])
-    measurements.push(with Board = edit rig { gauge.measure() })
+    measurements.push(with Board = edit rig { gauge.measure(may_zero) })
   }
 
   measurements
@@ -48,4 +48,17 @@ test "a failed round gives no strain, and keeps the baseline" {
   rounds = history([ringing(1000.0), fault, ringing(1010.0)])
   expect rounds[1].strain is none and rounds[1].change is none
   expect rounds[2].change == 80.4
+}
+
+test "a late baseline is the first strain, and outlasts a failed round" {
+  fault = each(ringing(0.0), ringing(1000.0, none))
+  states = [fault, fault, ringing(1000.0), ringing(1010.0), fault, ringing(900.0)]
+  rounds = history(states, may_zero: true)
+  expect rounds.map(round => round.change) == [none, none, 0.0, 80.4, none, -760.0]
+  expect rounds.map(round => round.is_late_baseline) == [false, false, true, false, false, false]
+}
+
+test "a gauge that has its first baseline takes no late one" {
+  states = [ringing(1000.0), ringing(1010.0), ringing(0.0), ringing(900.0)]
+  expect history(states, may_zero: true) == history(states)
 }

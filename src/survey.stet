@@ -42,13 +42,12 @@ fn zero_all(installations: [Installation]) -> (List<Gauge>, List<Measurement>) {
   (gauges, measurements)
 }
 
-spec fn are_same(gauges: [Gauge], earlier: [Gauge]) -> Bool {
-  gauges.size == earlier.size
-    and every number, gauge in gauges { gauge.is_same_as(earlier[number]) }
+spec fn all_follow(gauges: [Gauge], earlier: [Gauge]) -> Bool {
+  gauges.size == earlier.size and every number, gauge in gauges { gauge.follows(earlier[number]) }
 }
 
 fn measure_all(edit gauges: List<Gauge>) -> List<Measurement> {
-  claim are_same(gauges, old gauges) and result.size == gauges.size
+  claim all_follow(gauges, old gauges) and result.size == gauges.size
 
   // The gauges are read in order, and each one's change is from its own baseline.
   claim every number, measurement in result { measurement.is_from(gauges[number].baseline) }
@@ -60,7 +59,7 @@ fn measure_all(edit gauges: List<Gauge>) -> List<Measurement> {
   claim every number, call in Gauge.measure.calls { call.result == some(result[number]) }
 
   var measurements = List<Measurement>()
-  for edit gauge in gauges { measurements.push(gauge.measure()) }
+  for edit gauge in gauges { measurements.push(gauge.measure(may_zero: false)) }
   measurements
 }
 
@@ -72,12 +71,12 @@ pub fn run<E>(site: Site, seed: Int, handle: fn(RoundResult) fails E) {
   } except [handle]
 
   claim before measure_all(gauges) {
-    last zero_all returned zeroed and are_same(gauges, zeroed.0)
+    last zero_all returned zeroed and all_follow(gauges, zeroed.0)
   } except [handle]
 
   var rig = Rig.new(F64(site.mains_hz), seed), gauges = List<Gauge>()
   for index, round in site.rounds {
-    invariant index == 0 or (last zero_all returned zeroed and are_same(gauges, zeroed.0))
+    invariant index == 0 or (last zero_all returned zeroed and all_follow(gauges, zeroed.0))
 
     rig.connect(site.sensors(round))
     start = rig.now
