@@ -1,4 +1,4 @@
-// vwire FILE [--seed N] [--check]
+// vwire FILE [--seed N] [--check] [--late-baseline]
 //
 // Reads the simulated gauges that FILE describes, and prints a table for each round.
 import cli
@@ -15,6 +15,9 @@ data Options {
   file: cli.File,  // a JSON file of gauges and rounds
   seed: Int = 1,   // chooses the simulated noise and timing
   check: Bool,     // checks the load test against its calculation
+
+  // lets a gauge that missed round 1 take its baseline in a later round with no load on it
+  late_baseline: Bool,
 }
 
 Options is cli.Cli { file as "FILE" }
@@ -31,7 +34,7 @@ claim never uses Board except [Channel.read, Board.thermistor]
 // Returns the exit code, or fails if output was lost.
 fn print_survey(bridge: Site, options: Options) -> u8 {
   var is_complete = true, checker = LoadTest.new(bridge), tally = Tally {}
-  survey.run(bridge, options.seed, round => {
+  survey.run(bridge, options.seed, options.late_baseline, round => {
     changes = round.measurements.map(measurement => measurement.change)
     if changes.has(none) { is_complete = false }
     io.write_stdout(report.round_text(bridge.gauges, round))

@@ -16,6 +16,15 @@ const cycles: [u8] = embed "../test/golden/cycles.json"
 const cycles_report: [u8] = embed "../test/golden/cycles.txt"
 const strict: [u8] = embed "../test/golden/limits.json"
 const strict_report: [u8] = embed "../test/golden/limits.txt"
+const loose_lead: [u8] = embed "../examples/loose-lead.json"
+const loose_lead_report: [u8] = embed "../test/golden/loose-lead.txt"
+const loose_lead_late_report: [u8] = embed "../test/golden/loose-lead-late.txt"
+const late_apart: [u8] = embed "../test/golden/late-apart.json"
+const late_apart_report: [u8] = embed "../test/golden/late-apart.txt"
+const late_kept: [u8] = embed "../test/golden/late-kept.json"
+const late_kept_report: [u8] = embed "../test/golden/late-kept.txt"
+const late_check: [u8] = embed "../test/golden/late-check.json"
+const late_check_report: [u8] = embed "../test/golden/late-check.txt"
 
 fn with_site(contents: [u8], scene: fn()) {
   scenarios.run(main, autostart: false, () => {
@@ -251,6 +260,109 @@ test "lost output is exit code 3 even if a check fails" with scenarios {
     process = start_command("site.json --check")
     process.close_output()
     expect process.wait_for_exit(1m) == 3
+  })
+}
+
+test "a gauge that missed round 1 gets a baseline only with --late-baseline" with scenarios {
+  with_site(loose_lead, () => {
+    expect run_command("site.json --late-baseline")
+      == CommandResult { exit_code: 1, stdout: loose_lead_late_report.utf8_lossy() }
+    expect run_command("site.json")
+      == CommandResult { exit_code: 1, stdout: loose_lead_report.utf8_lossy() }
+  })
+}
+
+test "a poor pluck in round 1 gets a late baseline" with scenarios {
+  rounds = `{"name": "first"}, {"name": "second"}, {"name": "truck", "load": {"deck": 40}}`
+  stdout = """
+    Round 1, baseline: first (740 ms)
+    gauge  pitch Hz  temp °C  strain µε  change µε  quality  sweep  status
+    deck          -     20.0          -          -        -  full   dead: inconsistent periods
+
+    Round 2: second (438 ms)
+    gauge  pitch Hz  temp °C  strain µε  change µε  quality  sweep  status
+    deck    844.906     20.0     2358.6        0.0      90%  full   late baseline
+
+    Round 3: truck (155 ms)
+    gauge  pitch Hz  temp °C  strain µε  change µε  quality  sweep   status
+    deck    852.125     20.0     2399.1      +40.5      94%  narrow  ok
+
+    """
+  with_site(deck_site(845, `{"decay_ms": 150}`, rounds), () => {
+    expect run_command("site.json --late-baseline") == CommandResult { exit_code: 1, stdout }
+  })
+}
+
+test "each gauge gets its late baseline in its own round, and keeps it" with scenarios {
+  (file, printed) = each((late_apart, late_apart_report), (late_kept, late_kept_report))
+  with_site(file, () => {
+    expect run_command("site.json --late-baseline")
+      == CommandResult { exit_code: 1, stdout: printed.utf8_lossy() }
+  })
+}
+
+test "a late gauge's recovery is unchecked in the first cycle only" with scenarios {
+  with_site(late_check, () => {
+    expect run_command("site.json --late-baseline --check")
+      == CommandResult { exit_code: 4, stdout: late_check_report.utf8_lossy() }
+  })
+}
+
+test "--late-baseline alters nothing if every gauge gave a strain in round 1" with scenarios {
+  text = """
+    \{"gauges": [\{"name": "deck", "gauge_factor": 3.304, "pitch_hz": 905},
+                \{"name": "soffit", "gauge_factor": 3.304, "pitch_hz": 810}],
+     "rounds": [\{"name": "first"}, \{"name": "second"},
+                \{"name": "crowd", "load": \{"deck": -60, "soffit": 110}}]}
+    """
+  stdout = """
+    Round 1, baseline: first (878 ms)
+    gauge   pitch Hz  temp °C  strain µε  change µε  quality  sweep  status
+    deck     904.981     20.0     2705.9        0.0      94%  full   ok
+    soffit   809.991     20.0     2167.7        0.0      92%  full   ok
+
+    Round 2: second (311 ms)
+    gauge   pitch Hz  temp °C  strain µε  change µε  quality  sweep   status
+    deck     905.004     20.0     2706.1       +0.2      97%  narrow  ok
+    soffit   809.999     20.0     2167.7        0.0      96%  narrow  ok
+
+    Round 3: crowd (310 ms)
+    gauge   pitch Hz  temp °C  strain µε  change µε  quality  sweep   status
+    deck     894.902     20.0     2646.0      -59.9      97%  narrow  ok
+    soffit   830.292     20.0     2277.7     +110.0      96%  narrow  ok
+
+    """
+  with_site(text, () => {
+    expect run_command(each("site.json", "site.json --late-baseline")) == CommandResult { stdout }
+  })
+}
+
+const missed = `{"name": "missed", "broken_wires": ["deck"]}`
+
+test "a late baseline waits until the load is off" with scenarios {
+  loaded = each(
+    `{"name": "truck", "load": {"deck": 110}}`,
+    `{"name": "slight", "load": {"deck": -0.01}}`,
+    `{"name": "left strained", "load": {"deck": 11}, "recovery": true}`,
+  )
+
+  empty = each(`{"name": "empty"}`, `{"name": "empty", "load": {"deck": 0}}`)
+  truck = `{"name": "truck", "load": {"deck": 110}}`
+  with_site(deck_site(905, `{}`, "{missed}, {truck}, {loaded}, {empty}, {truck}"), () => {
+    result = run_command("site.json --late-baseline")
+    rows = deck_rows(result)
+    expect rows[..3] == deck_rows(run_command("site.json"))[..3]
+    expect rows[1].ends_with("no baseline") and rows[2].ends_with("no baseline")
+    expect rows[3].ends_with("late baseline") and rows[4].ends_with("ok")
+    expect rows[4].words().get(3)?.to_float() is some(change) and (change - 110.0).abs() <= 2.0
+    expect result.exit_code == 1
+  })
+}
+
+test "a load on one gauge doesn't hold up another's late baseline" with scenarios {
+  with_site(loose_lead.replace(`"celsius": 13`, `"load": {"deck": -60}`), () => {
+    lines = run_command("site.json --late-baseline").stdout.lines()
+    expect lines.filter(line => line.starts_with("soffit"))[1].ends_with("late baseline")
   })
 }
 

@@ -43,6 +43,7 @@ fn status(measurement: Measurement) -> Text {
   if measurement.reading.outcome is :rejected(reason) { return "dead: {describe(reason)}" }
   if measurement.celsius is none { return "no temperature" }
   if measurement.change is none { return "no baseline" }
+  if measurement.is_late_baseline { return "late baseline" }
   "ok"
 }
 

@@ -117,6 +117,9 @@ pub fn Site.has_checks(self) -> Bool {
   @rounds.any(round => round.recovery or not round.calculated.is_empty())
 }
 
+// Whether the round puts no load on a gauge, whatever it puts on the others.
+pub fn Round.leaves_unloaded(self, gauge: Str) -> Bool { (@load.get(gauge) else 0.0) == 0.0 }
+
 // The change that's expected of a gauge, to the nearest tenth.
 pub fn Round.calculated_for(self, gauge: Str) -> Microstrain? {
   Microstrain.from_float(try @calculated.get(gauge), :half_up) else panic("a load is small")

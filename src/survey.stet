@@ -46,7 +46,9 @@ spec fn all_follow(gauges: [Gauge], earlier: [Gauge]) -> Bool {
   gauges.size == earlier.size and every number, gauge in gauges { gauge.follows(earlier[number]) }
 }
 
-fn measure_all(edit gauges: List<Gauge>) -> List<Measurement> {
+// `may_zero` says which gauges may take a baseline now, if they have none.
+fn measure_all(edit gauges: List<Gauge>, may_zero: [Bool]) -> List<Measurement> {
+  require may_zero.size == gauges.size
   claim all_follow(gauges, old gauges) and result.size == gauges.size
 
   // The gauges are read in order, and each one's change is from its own baseline.
@@ -59,18 +61,18 @@ fn measure_all(edit gauges: List<Gauge>) -> List<Measurement> {
   claim every number, call in Gauge.measure.calls { call.result == some(result[number]) }
 
   var measurements = List<Measurement>()
-  for edit gauge in gauges { measurements.push(gauge.measure(may_zero: false)) }
+  for number, edit gauge in gauges { measurements.push(gauge.measure(may_zero[number])) }
   measurements
 }
 
 // Passes each round's result to `handle` as soon as it's known.
-pub fn run<E>(site: Site, seed: Int, handle: fn(RoundResult) fails E) {
-  // The gauges are zeroed only in the first round, and those same gauges are measured in the rest.
+pub fn run<E>(site: Site, seed: Int, allows_late_baseline: Bool, handle: fn(RoundResult) fails E) {
+  // The gauges are set up only in the first round, and those same gauges are measured in the rest.
   claim before zero_all(installations) {
     installations == site.gauges and Rig.connect.calls.size == 1
   } except [handle]
 
-  claim before measure_all(gauges) {
+  claim before measure_all(gauges, _) {
     last zero_all returned zeroed and all_follow(gauges, zeroed.0)
   } except [handle]
 
@@ -85,7 +87,9 @@ pub fn run<E>(site: Site, seed: Int, handle: fn(RoundResult) fails E) {
       if index == 0 {
         (gauges, measurements) = zero_all(site.gauges)
       } else {
-        measurements = measure_all(edit gauges)
+        may_zero =
+          site.gauges.map(gauge => allows_late_baseline and round.leaves_unloaded(gauge.name))
+        measurements = measure_all(edit gauges, may_zero)
       }
     }
 

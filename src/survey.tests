@@ -20,7 +20,7 @@ fn two_gauge_site(steps: Steps) -> Site {
 
 test "the change is the load that was applied, at any temperature" (steps: Steps, seed: u16) {
   var results = List<RoundResult>()
-  run(two_gauge_site(steps), seed, round => results.push(round))
+  run(two_gauge_site(steps), seed, allows_late_baseline: false, round => results.push(round))
   expect results.size == steps.size + 1
   for index, (first, second, _) in steps {
     loads = [first, second]
