@@ -1,4 +1,5 @@
 // These tests run the real main on a simulated machine.
+import arrays
 import json
 import unicode
 import server/scenarios { CommandResult, run_command, start_command, write_file }
@@ -514,5 +515,68 @@ test "checking adds a model's verdicts to a report, and alters nothing in it" (
   with_site(planned_site(plan, limits), () => {
     write_file("plain.json", planned_site(plan, none))
     expect run_command("site.json --check") == model_check(plan, limits, run_command("plain.json"))
+  })
+}
+
+// The same plan with more for --late-baseline to do. Most gauges miss round 1, and half of the
+// loads are taken off.
+fn with_late_gauges(take plan: Plan) -> Plan {
+  Plan.of(List.filled_by(plan.size, at => {
+    gauges = arrays.map(plan[at].gauges, gauge => GaugePlan {
+      ..gauge,
+      load: if gauge.load % 2 == 0 { 0 } else { gauge.load },
+      die: if at == 0 and gauge.die <= 4 { 4 } else { gauge.die },
+    })
+
+    RoundPlan { ..plan[at], gauges }
+  })) else panic("it has as many rounds")
+}
+
+// The cells of a gauge's row in each round. The status is the rest of the words.
+fn printed_rows(stdout: Str, number: Int) -> List<List<Text>> {
+  rows = stdout.lines().filter(line => line.starts_with("g{number}"))
+  rows.map(row => row.words().map(word => "{word}"))
+}
+
+// What --late-baseline should make of a gauge's rows in a run without it, going by README.md.
+fn model_late_rows(plan: Plan, number: Int, plain: [List<Text>]) -> List<List<Text>> {
+  strains = plain.map(row => row[3].replace(".", "").to_int())
+  if strains[0] is not none { return copy plain }
+  var baseline: Int? = none, rows = copy plain
+  for at, edit row in rows {
+    strain = strains[at] else continue
+    if baseline is none and plan[at].gauges[number].load != 0 { continue }
+    status: List<Text> = if baseline is none { ["late", "baseline"] } else { ["ok"] }
+    zero = baseline else strain
+    baseline = zero
+    row[4] = model_strain(strain - zero)
+    row.truncate(7)
+    row.append(status)
+  }
+
+  rows
+}
+
+fn headings_in(stdout: Str) -> List<Str> {
+  stdout.lines().filter(line => line.starts_with("Round"))
+}
+
+test "--late-baseline fills in a model's changes, and --check judges those" (
+  drawn: Plan,
+  limits: Limits,
+) with scenarios {
+  plan = with_late_gauges(drawn)
+  with_site(planned_site(plan, limits), () => {
+    write_file("plain.json", planned_site(plan, none))
+    plain = run_command("plain.json")
+    late = run_command("plain.json --late-baseline")
+    expect late.exit_code == plain.exit_code
+    expect headings_in(late.stdout) == headings_in(plain.stdout)
+    for number in 0..2 {
+      expect printed_rows(late.stdout, number)
+        == model_late_rows(plan, number, printed_rows(plain.stdout, number))
+    }
+
+    expect run_command("site.json --late-baseline --check") == model_check(plan, limits, late)
   })
 }
