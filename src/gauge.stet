@@ -37,6 +37,21 @@ pub spec fn Measurement.is_from(self, baseline: Microstrain?) -> Bool {
   }
 }
 
+// Whether this measurement leaves a gauge with `baseline`, when it had `earlier`. Only a missing
+// one is replaced, by this strain, and the measurement then says so.
+pub spec fn Measurement.leads_to(
+  self,
+  baseline: Microstrain?,
+  earlier: Microstrain?,
+  may_zero: Bool,
+) -> Bool {
+  if may_zero and earlier is none and @strain is not none {
+    @is_late_baseline and baseline == @strain
+  } else {
+    not @is_late_baseline and baseline == earlier
+  }
+}
+
 // Whether a measurement comes from a reading and a temperature that were taken in this call. It has
 // a strain exactly when it has both a good note and a temperature, and the strain is theirs.
 spec fn is_measured_now(measurement: Measurement, calibration: Calibration) -> Bool {
@@ -51,7 +66,7 @@ spec fn is_measured_now(measurement: Measurement, calibration: Calibration) -> B
 
 // Takes a gauge's first measurement. The bridge has to be unloaded.
 pub fn Gauge.zero(take channel: Channel, calibration: Calibration) -> (Gauge, Measurement) {
-  claim result.0.baseline == result.1.strain
+  claim result.0.baseline == result.1.strain and not result.1.is_late_baseline
   claim result.0.channel.number == channel.number and result.0.channel.range == channel.range
   claim result.0.calibration == calibration
   claim is_measured_now(result.1, calibration) and result.1.is_from(result.1.strain)
@@ -68,9 +83,7 @@ pub fn Gauge.zero(take channel: Channel, calibration: Calibration) -> (Gauge, Me
 // With `may_zero`, a gauge that has no baseline takes this strain as one. It has to be unloaded.
 pub fn Gauge.measure(edit self, may_zero: Bool) -> Measurement {
   claim @follows(old self)
-  claim result.is_late_baseline
-    == (may_zero and (old @baseline) is none and result.strain is not none)
-  claim @baseline == if result.is_late_baseline { result.strain } else { old @baseline }
+  claim result.leads_to(@baseline, old @baseline, may_zero)
   claim is_measured_now(result, @calibration) and result.is_from(@baseline)
 
   // It reads this gauge and no other.

@@ -3,7 +3,7 @@ import ./board { Board }
 import ./gauge { Gauge, Measurement }
 import ./reader { Channel }
 import ./simulation/rig { Rig }
-import ./site { Installation, Site }
+import ./site { Installation, Round, Site }
 import ./timer { ticks_per_ms }
 
 // The measurements are in the order of the site's gauges. `ms` is the board's time.
@@ -46,10 +46,20 @@ spec fn all_follow(gauges: [Gauge], earlier: [Gauge]) -> Bool {
   gauges.size == earlier.size and every number, gauge in gauges { gauge.follows(earlier[number]) }
 }
 
+spec fn have_same_baselines(gauges: [Gauge], earlier: [Gauge]) -> Bool {
+  gauges.size == earlier.size
+    and every number, gauge in gauges { gauge.baseline == earlier[number].baseline }
+}
+
 // `may_zero` says which gauges may take a baseline now, if they have none.
 fn measure_all(edit gauges: List<Gauge>, may_zero: [Bool]) -> List<Measurement> {
   require may_zero.size == gauges.size
   claim all_follow(gauges, old gauges) and result.size == gauges.size
+
+  // A gauge takes a late baseline only from its own strain, and just when it's allowed to.
+  claim every number, measurement in result {
+    measurement.leads_to(gauges[number].baseline, (old gauges)[number].baseline, may_zero[number])
+  }
 
   // The gauges are read in order, and each one's change is from its own baseline.
   claim every number, measurement in result { measurement.is_from(gauges[number].baseline) }
@@ -65,6 +75,19 @@ fn measure_all(edit gauges: List<Gauge>, may_zero: [Bool]) -> List<Measurement> 
   measurements
 }
 
+// Whether the gauges have the baselines that the latest round left them with.
+spec fn are_as_left(gauges: [Gauge]) -> Bool {
+  if measure_all called {
+    last measure_all(left, _) returned _ and have_same_baselines(gauges, left)
+  } else {
+    last zero_all returned zeroed and have_same_baselines(gauges, zeroed.0)
+  }
+}
+
+spec fn is_loaded_in(round: Round, gauge: Str) -> Bool {
+  any name, load in round.load { name == gauge and load != 0.0 }
+}
+
 // Passes each round's result to `handle` as soon as it's known.
 pub fn run<E>(site: Site, seed: Int, allows_late_baseline: Bool, handle: fn(RoundResult) fails E) {
   // The gauges are set up only in the first round, and those same gauges are measured in the rest.
@@ -76,9 +99,38 @@ pub fn run<E>(site: Site, seed: Int, allows_late_baseline: Bool, handle: fn(Roun
     last zero_all returned zeroed and all_follow(gauges, zeroed.0)
   } except [handle]
 
+  // Without the option, each gauge's baseline is always that of the first round.
+  claim before measure_all(gauges, _) {
+    allows_late_baseline
+      or (last zero_all returned zeroed and have_same_baselines(gauges, zeroed.0))
+  } except [handle]
+
+  // A late baseline lasts for the rest of the run too.
+  claim before measure_all(gauges, _) {
+    every measure_all(earlier, _) returned _ { all_follow(gauges, earlier) }
+  } except [handle]
+
+  // No gauge gains a baseline between rounds.
+  claim before measure_all(gauges, _) { are_as_left(gauges) } except [handle]
+
+  // The option lets in a late baseline for just the gauges that the simulated round doesn't load.
+  claim before measure_all(_, may_zero) {
+    last Site.sensors(_, round) returned _
+      and may_zero.size == site.gauges.size
+      and every number, gauge in site.gauges {
+        may_zero[number] == (allows_late_baseline and not is_loaded_in(round, gauge.name))
+      }
+  } except [handle]
+
   var rig = Rig.new(F64(site.mains_hz), seed), gauges = List<Gauge>()
   for index, round in site.rounds {
     invariant index == 0 or (last zero_all returned zeroed and all_follow(gauges, zeroed.0))
+    invariant index == 0
+      or allows_late_baseline
+      or (last zero_all returned zeroed and have_same_baselines(gauges, zeroed.0))
+    invariant index == 0 or are_as_left(gauges)
+    invariant index > 0 or measure_all never called
+    invariant every measure_all(earlier, _) returned _ { all_follow(gauges, earlier) }
 
     rig.connect(site.sensors(round))
     start = rig.now
