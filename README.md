@@ -47,6 +47,36 @@ It's JSON, with `gauges`, `rounds`, optional `limits` (see "Checking a load test
 
 Strain is `gauge_factor × f²/1000 + thermal_factor × (°C − 20)`. That includes the wire's own tension, so it's the change that you compare with a load calculation.
 
+## A late baseline
+    tmp/vwire examples/loose-lead.json --late-baseline
+
+A gauge that gives no strain in round 1 normally shows "no baseline" for the rest of the run. With `--late-baseline`, it takes its baseline from its next reading that gives a strain, **in a round that puts no load on it.**
+
+```
+Round 1, baseline: morning (877 ms)
+gauge   pitch Hz  temp °C  strain µε  change µε  quality  sweep  status
+deck     907.924     12.0     2706.0        0.0      93%  full   ok
+soffit   813.262        -          -          -      92%  full   no temperature
+
+Round 2: lead refitted (310 ms)
+gauge   pitch Hz  temp °C  strain µε  change µε  quality  sweep   status
+deck     907.567     13.0     2706.0        0.0      97%  narrow  ok
+soffit   812.871     13.0     2167.7        0.0      97%  narrow  late baseline
+
+Round 3: crowd (311 ms)
+gauge   pitch Hz  temp °C  strain µε  change µε  quality  sweep   status
+deck     895.094     19.5     2646.0      -60.0      96%  narrow  ok
+soffit   830.482     19.5     2277.7     +110.0      95%  narrow  ok
+```
+
+- In that round its change is 0.0, and its status is "late baseline". From then on its change is its strain less that baseline, which nothing replaces. Each gauge goes its own way.
+- Until then its rows are as without the option. A pitch with no temperature gives no strain, so it isn't enough.
+- A baseline under load would hide that load in every later change. So the gauge waits while the round's `load` gives it anything but 0, even in a recovery round. A load on other gauges doesn't hold it up. To give gauges a second chance before the test begins, start with two or more empty rounds.
+- Earlier rounds aren't filled in, so the exit code is still 1, unless a check failed or output was lost.
+- `--check` judges the changes as they're printed, including that 0.0. A gauge that missed round 1 is "unchecked" for its recovery from the first cycle, and can be judged on later ones.
+
+The option alters no pitch, temperature or strain, and no row of a gauge that gave a strain in round 1.
+
 ## Checking a load test
     tmp/vwire examples/load-test.json --check
 
@@ -153,7 +183,7 @@ A poor signal may be rejected, but one that's at least this good has to be read,
 | 2100 | 30 | 500 to 3000 | 0.1 | a fifteenth of it | 0.2 |
 | 5600 | 100 | 500 to 3000 | 0.05 | a fiftieth of it | 0.3 |
 
-With the default signal and hum, gauges whose notes fade in 150 ms or less are often dead, because the note turns uneven during its overtone check. In a first round that's about 3 in 10 at 150 ms and nearly 9 in 10 at 120 ms, and those get no baseline.
+With the default signal and hum, gauges whose notes fade in 150 ms or less are often dead, because the note turns uneven during its overtone check. In a first round that's about 3 in 10 at 150 ms and nearly 9 in 10 at 120 ms, and those get no baseline unless `--late-baseline` gives them one.
 
 The guard against overtones covers only the second and the third. A slack wire that rang on a fourth or a fifth could be misread.
 
@@ -189,7 +219,8 @@ The proofs about the reader hold whatever the board answers unless they say othe
 - **Dead gauges.** A gauge is called dead only after, in that round, the coil played tones across its whole range, each for at least a millisecond and about a 120th of the range apart at most, and the reader then listened. If it has a last good pitch, a narrow sweep around that comes first, and then at least two full ones. That the tones wake the wire is only tested.
 - **Overtones.** A pitch that a full sweep finds is checked by plucking at a half and a third of it. It's dropped unless the same note is heard again, to within 1%, or the wire has gone quiet or only hum is left. A different note counts even if it sags. No other note is ever reported after a full sweep. A narrow sweep passes through the half and the third too, but has no separate check. That either exposes an overtone is only tested.
 - **The strain.** It's the formula above, to the nearest tenth, of that measurement's own pitch and temperature and that gauge's factors. There's a strain exactly when there's both a pitch and a temperature. A higher pitch never gives less strain, and a pitch that moved by just what the thermal factor gives for a change of temperature gives the same strain. Turning the thermistor's reading into degrees is only tested.
-- **The change.** It's the strain less the same gauge's strain in the first round. Later rounds never alter that baseline, and a file whose first round has a load is never accepted.
+- **The change.** It's the strain less the same gauge's baseline, which is its strain in the first round if it gave one. Once a gauge has a baseline, later rounds never alter it, and a file whose first round has a load is never accepted.
+- **Late baselines.** Without `--late-baseline`, a gauge that gave no strain in the first round never gets a baseline. With it, the gauge takes the first strain that it gives in a round whose `load` has nothing for it but 0, and never one under load. Just that measurement is marked as a late baseline.
 
 The proofs about `--check` start at each round's list of changes and its rounded calculated changes, and end at the verdicts and their count.
 
@@ -205,6 +236,7 @@ The proofs about `--check` start at each round's list of changes and its rounded
 - **That a good signal is read.** Generated wires that meet the table of signals have to be read to 1 Hz, and test/jumps.sh tries 32,000 readings in the table's hardest corner. Plucks can cancel by chance, so a failure is very rare and not impossible.
 - **That a change is the load that was applied.** test/run.sh checks 20,000 readings to 2 microstrain.
 - **That `--check` prints the right verdicts beside the same readings,** which takes in rounding the calculated changes, handing each round's changes to the checks, the ratios and exit code 4. Generated load tests are compared with a model's verdicts on a plain run, and test/check.sh tries 8,000 checks.
+- **That `--late-baseline` prints those changes and that status, and alters nothing else.** Generated runs are compared with a model's rows on a run without it, and with a model's verdicts under `--check`. test/late.sh tries 12,000 readings of fading notes.
 - The quality figure, the reason that's given for a dead gauge, the simulation, the rest of reading the file, and passing the measurements on to the printed tables and the exit code.
 
 ## What's checked as it runs
