@@ -1,5 +1,4 @@
 // These tests run the real main on a simulated machine.
-import arrays
 import json
 import unicode
 import server/scenarios { CommandResult, run_command, start_command, write_file }
@@ -520,16 +519,16 @@ test "checking adds a model's verdicts to a report, and alters nothing in it" (
 
 // The same plan with more for --late-baseline to do. Most gauges miss round 1, and half of the
 // loads are taken off.
-fn with_late_gauges(take plan: Plan) -> Plan {
-  Plan.of(List.filled_by(plan.size, at => {
-    gauges = arrays.map(plan[at].gauges, gauge => GaugePlan {
-      ..gauge,
-      load: if gauge.load % 2 == 0 { 0 } else { gauge.load },
-      die: if at == 0 and gauge.die <= 4 { 4 } else { gauge.die },
-    })
+fn with_late_gauges(plan: Plan) -> Plan {
+  var rounds: List<RoundPlan> = copy plan
+  for at, edit round in rounds {
+    for edit gauge in round.gauges {
+      if gauge.load % 2 == 0 { gauge.load = 0 }
+      if at == 0 and gauge.die < 4 { gauge.die = 4 }
+    }
+  }
 
-    RoundPlan { ..plan[at], gauges }
-  })) else panic("it has as many rounds")
+  rounds
 }
 
 // The cells of a gauge's row in each round. The status is the rest of the words.
