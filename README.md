@@ -209,15 +209,18 @@ src/reader.stet is the driver. It sees only the port in src/board.stet: a multip
 For `--check`, src/verdict.stet has the rules, src/cycle.stet follows each gauge's cycles, and src/load_test.stet applies both to each round.
 
 ## What's proved
-The proofs about the reader hold whatever the board answers unless they say otherwise. They start at the board's port and end at each round's list of measurements.
+The proofs about the reader start at the board's port and end at each round's list of measurements. They hold whatever the board answers, unless they say otherwise. That the simulated board bears each round's own load, and so that a baseline is really read unloaded, is only tested.
+
+A *gate* is 100 ms of listening. An *edge* is a zero crossing, and a *pulse* is a rising edge and the falling one after it.
 
 - **No stale crossings.** The reader takes no crossing until it has selected that gauge, stopped the coil, waited 8 ms and then cleared the queue. No other code selects a gauge, drives the coil or takes a crossing. That the amplifier has recovered in 8 ms is only tested, with the simulated board's loudest echo.
 - **True times.** A gate's pulses are exactly the rising and falling edges that it took from its 100 ms, each at its true time, however often the timer wraps. A gate in which the board reports a lost edge gives no pitch. The times assume that the timer is read, and each edge collected, within one wrap (16 ms). The reader's part in that is proved: during a gate it reads the timer after each capture, and pauses only at an empty queue, for at most 1 ms. The board's part is assumed.
-- **The pitch.** A reading's pitch is the number of periods over their time, to the nearest millihertz, in one gate of that same reading. Its pulses last at least 90 ms, and each is within 5% of a period of its place. So no period is more than 10% from the average, and none is over 3 ms, which rules out mains hum by itself.
+- **The pitch.** A reading's pitch is the number of periods over their time, to the nearest millihertz, in one gate of that same reading. That gate's pulses span at least 90 ms and are *steady*: each is within 5% of a period of where a perfectly even note would put it. So no period is more than 10% from the average, and none is over 3 ms, which rules out mains hum by itself.
 - **Fading notes.** A gate whose pulses sag never gives a pitch, a strain, a baseline or the center of a narrow sweep, whichever sweep or check heard it. No other gate is refused for sagging. In the proofs the sag is a weighted sum of the pulses' times, and that its limit comes to about 0.6 Hz is only tested.
-- **Good notes are accepted.** A gate's pulses give a pitch if they're steady to that 5%, don't sag, miss at most three periods of the gate, have a rate in the band that was swept, and have periods within 1% of each other. A gauge whose last gate gave a pitch is never called dead, unless that was an overtone check which heard a different note. Of the pitches that pass their checks in one reading, the most even is reported. That a wire gives such pulses is only tested.
-- **Dead gauges.** A gauge is called dead only after, in that round, the coil played tones across its whole range, each for at least a millisecond and about a 120th of the range apart at most, and the reader then listened. If it has a last good pitch, a narrow sweep around that comes first, and then at least two full ones. That the tones wake the wire is only tested.
-- **Overtones.** A pitch that a full sweep finds is checked by plucking at a half and a third of it. It's dropped unless the same note is heard again, to within 1%, or the wire has gone quiet or only hum is left. A different note counts even if it sags. No other note is ever reported after a full sweep. A narrow sweep passes through the half and the third too, but has no separate check. That either exposes an overtone is only tested.
+- **Good notes are accepted.** A gate's pulses give a pitch if they're steady, don't sag, miss at most three periods of the gate, have a rate in the band that was swept, and have periods within 1% of each other. A gauge whose last gate gave a pitch is never called dead, unless that was an overtone check which heard a different note. Of the pitches that pass their checks in one reading, the one with the highest quality is reported. That a wire gives such pulses, and that a higher quality means a more even note, are only tested.
+- **Dead gauges.** A gauge is called dead only after the coil has swept its whole range in that round, and the reader has then listened. That sweep's tones last at least a millisecond each, and are at most about a 120th of the range apart. That they wake the wire is only tested.
+- **Narrow sweeps.** If the reader has a last good pitch for a gauge, it starts with a narrow sweep. If that fails, it tries at least twice more before it calls the gauge dead. It's only tested that the pitch is remembered between rounds, that the coil plays the narrow sweep's tones, and that more than one of the later tries covers the whole range.
+- **Overtones.** A pitch that a full sweep finds is checked by plucking at a half and a third of it, and listening again. It's kept only if the reader then hears the same note to within 1%, silence, only hum, or a note that dies before the gate ends. A different note rules it out, even one that sags, and is never reported in its place. A narrow sweep has no such check. It's only tested that the reader tells those sounds apart, and that either kind of sweep exposes an overtone.
 - **The strain.** It's the formula above, to the nearest tenth, of that measurement's own pitch and temperature and that gauge's factors. There's a strain exactly when there's both a pitch and a temperature. A higher pitch never gives less strain, and a pitch that moved by just what the thermal factor gives for a change of temperature gives the same strain. Turning the thermistor's reading into degrees is only tested.
 - **The change.** It's the strain less the same gauge's baseline, which is its strain in the first round if it gave one. Once a gauge has a baseline, later rounds never alter it, and a file whose first round has a load is never accepted.
 - **Late baselines.** Without `--late-baseline`, a gauge that gave no strain in the first round never gets a baseline. With it, the gauge takes the first strain that it gives in a round whose `load` has nothing for it but 0, and never one under load. Just that measurement is marked as a late baseline.
