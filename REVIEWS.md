@@ -4,7 +4,7 @@
 **No bug was found.**
 
 ### What was tried
-- **Wrong pitches.** 1,152,000 readings of poor signals: slack wires at a half to a fifth of their range, overtones up to four times the fundamental, hum up to three times the signal, faint and short notes, wires out of range, and ranges down to 1 Hz wide. None of the 351,784 pitches reported was an overtone or hum, or was out by more than README.md's worst of 2.6 Hz.
+- **Wrong pitches.** 1,296,000 readings of poor signals: slack wires at a half to a fifth of their range, overtones up to four times the fundamental, hum up to three times the signal, faint and short notes, wires out of range, and ranges down to 1 Hz wide. None of the 391,784 pitches reported was an overtone or hum, or was out by more than README.md's worst of 2.6 Hz.
 - **Good signals.** 144,000 readings from README.md's table, with its corners and jumps of pitch. All were read to within 1 Hz.
 - **`--check` and `--late-baseline`.** 1,500 files with faults, several cycles and extreme limits, against a separate model of README.md's rules. The changes, statuses, 56,604 verdicts, ratios, counts and exit codes all matched.
 - **Input and output.** Empty, cut, doubled, linked and deeply nested files, repeated keys, extreme numbers and seeds, -40 and 85 °C, control characters in names, and full or closed output.
