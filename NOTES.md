@@ -8,9 +8,9 @@
 2. No gauge is called dead until it has had a full sweep in that round.
 3. Periods are counted and timed exactly, however often the timer wraps around.
 4. A note whose periods are inconsistent gives no strain value.
-5. Mains hum and the second and third overtones are never reported as a gauge's pitch. The guard covers no higher overtone.
+5. Mains hum and the second and third overtones are never reported as a gauge's pitch, whichever sweep heard them. Where noise leaves the crossings unable to settle it, README.md's rule for overtones decides, within its measured limit. The guard covers no higher overtone.
 6. A change is measured only from the same gauge's unloaded reading, and temperature alone doesn't show up as a change.
-7. A wire whose signal is as good as README.md's table asks is never called dead, and is read to within 1 Hz.
+7. A wire whose signal is as good as README.md's table asks is never called dead, and is read to within 1 Hz. Its rounds stay quick.
 8. A note that's refused for fading never gives a strain, a baseline or the center of a narrow sweep.
 9. No check passes unless every reading that it rests on gave a change.
 10. Checking never alters a reading, a baseline or a change.
@@ -24,7 +24,8 @@
 - Every sweep also passes through a half and a third of its band, to wake the fundamental of a slack wire.
 - A pitch that a full sweep finds is checked by plucking below it, harder than the sweeps did, and listening again. If a different note is heard then, the sweep has failed with "ringing on an overtone".
 - A full sweep whose note is refused for fading has failed, and gets no overtone check. If another full sweep of that reading fails for more than silence, hum or a short note, the gauge shows that reason.
-- If the full sweep after a failed narrow one fails or gives a quality below 80%, it's repeated, since two plucks can cancel. While the periods stay inconsistent, there are up to five full sweeps, which take about 4 s.
+- If the full sweep after a failed narrow one fails or gives a quality below 80%, it's repeated, since two plucks can cancel. While the periods stay inconsistent, there are up to five full sweeps, which take about 4 s. A sweep that seems to hear an overtone doesn't end that, or replace that reason.
+- A note above the band that was swept is called an overtone only at the limit of 1%, and is otherwise "pitch above range".
 - The reader times up to five gates of 100 ms after a pluck, while an overtone or uneven periods may still clear up.
 - "Dead" means that there was no trustworthy pitch in this round, and the reason follows it. The gauge is tried again in the next round, starting around its last good pitch.
 - A gauge that gave no strain in the first round shows "no baseline", and has no change for the rest of the run. With `--late-baseline`, that lasts only until it gives a strain in a round that puts no load on it.

@@ -185,7 +185,14 @@ A poor signal may be rejected, but one that's at least this good has to be read,
 
 With the default signal and hum, gauges whose notes fade in 150 ms or less are often dead, because the note turns uneven during its overtone check. In a first round that's about 3 in 10 at 150 ms and nearly 9 in 10 at 120 ms, and those get no baseline unless `--late-baseline` gives them one.
 
-The guard against overtones covers only the second and the third. A slack wire that rang on a fourth or a fifth could be misread.
+## Overtones
+A slack wire can ring on an overtone that lies in its gauge's range. Every sweep wakes its fundamental too, which makes the overtone's periods long and short in a pattern that repeats every two or three.
+
+**A note is refused if such a pattern changes its periods by more than a limit,** on average over the 100 ms that it's timed. The limit is 1% for a gauge that has no last good pitch. It's a third of that for a narrow sweep, which wakes a fundamental less, and a half for the full sweeps after a failed narrow one, which can build an overtone up. Noise or hum can give a sound note a pattern too, so a few readings of poor signals are lost.
+
+Noise can also hide a pattern, so the crossings can't always settle it. On the hardest wire that a search found, an overtone was still reported in 2 of 202,684 readings. That wire had slackened from 405 to 135 Hz, with a `signal_mv` of 0.2, a `noise_mv` of 0.35, a `decay_ms` of 50,000 and a `third_overtone` of 4. Among wires drawn near the six hardest, it was 1 in 304,336, again with more noise than signal. These are measurements, and not bounds.
+
+The guard covers only the second and the third overtones. A slack wire that rang on a fourth or a fifth could be misread.
 
 ## Fading notes
 A note that has faded nearly to the comparator's threshold takes ever longer to pass it. So it reads low, and its pitch seems to sag.
@@ -217,7 +224,7 @@ A *gate* is 100 ms of listening. An *edge* is a zero crossing, and a *pulse* is 
 - **True times.** A gate's pulses are exactly the rising and falling edges that it took from its 100 ms, each at its true time, however often the timer wraps. A gate in which the board reports a lost edge gives no pitch. The times assume that the timer is read, and each edge collected, within one wrap (16 ms). The reader's part in that is proved: during a gate it reads the timer after each capture, and pauses only at an empty queue, for at most 1 ms. The board's part is assumed.
 - **The pitch.** A reading's pitch is the number of periods over their time, to the nearest millihertz, in one gate of that same reading. That gate's pulses span at least 90 ms and are *steady*: each is within 5% of a period of where a perfectly even note would put it. So no period is more than 10% from the average, and none is over 3 ms, which rules out mains hum by itself.
 - **Fading notes.** A gate whose pulses sag never gives a pitch, a strain, a baseline or the center of a narrow sweep, whichever sweep or check heard it. No other gate is refused for sagging. In the proofs the sag is a weighted sum of the pulses' times, and that its limit comes to about 0.6 Hz is only tested.
-- **Good notes are accepted.** A gate's pulses give a pitch if they're steady, don't sag, miss at most three periods of the gate, have a rate in the band that was swept, and have periods within 1% of each other. A gauge whose last gate gave a pitch is never called dead, unless that was an overtone check which heard a different note. Of the pitches that pass their checks in one reading, the one with the highest quality is reported. That a wire gives such pulses, and that a higher quality means a more even note, are only tested.
+- **Good notes are accepted.** A gate's pulses give a pitch if they're steady, don't sag, miss at most three periods of the gate, have a rate in the band that was swept, and have periods within 1% of each other, or 0.5% in a reading that began with a narrow sweep. A gauge whose last gate gave a pitch is never called dead, unless that was an overtone check which heard a different note. Of the pitches that pass their checks in one reading, the one with the highest quality is reported. That a wire gives such pulses, and that a higher quality means a more even note, are only tested.
 - **Dead gauges.** A gauge is called dead only after the coil has swept its whole range in that round, and the reader has then listened. That sweep's tones last at least a millisecond each, and are at most about a 120th of the range apart. That they wake the wire is only tested.
 - **Narrow sweeps.** If the reader has a last good pitch for a gauge, it starts with a narrow sweep. If that fails, it tries at least twice more before it calls the gauge dead. It's only tested that the pitch is remembered between rounds, that the coil plays the narrow sweep's tones, and that more than one of the later tries covers the whole range.
 - **Overtones.** A pitch that a full sweep finds is checked by plucking at a half and a third of it, and listening again. It's kept only if the reader then hears the same note to within 1%, silence, only hum, or a note that dies before the gate ends. A different note rules it out, even one that sags, and is never reported in its place. A narrow sweep has no such check. It's only tested that the reader tells those sounds apart, and that either kind of sweep exposes an overtone.
@@ -234,7 +241,7 @@ The proofs about `--check` start at each round's list of changes and its rounded
 - **Misplaced fields.** A file is never accepted with a recovery round first or second, or with a calculated change in round 1 or a recovery round.
 
 ## What's only tested
-- **That a reported pitch is the wire's own,** and not an overtone or a note that hum has bent. Generated wires, in every range and from loud to faint, have to give their own pitch or no reading.
+- **That a reported pitch is the wire's own,** and not an overtone or a note that hum has bent. Generated wires, in every range and from loud to faint, have to give their own pitch or no reading, and so do test/overtones.sh's 1,800 wires that slacken. It isn't always so, as "Overtones" shows.
 - **That refusing a note that sags keeps a pitch within 1 Hz.** Generated wires with little noise are tried at the faintest level at which they're read, and test/fading.sh tries 18,000 readings of short notes with up to the default hum and noise. It isn't always so, as "Fading notes" shows.
 - **That a good signal is read.** Generated wires that meet the table of signals have to be read to 1 Hz, and test/jumps.sh tries 32,000 readings in the table's hardest corner. Plucks can cancel by chance, so a failure is very rare and not impossible.
 - **That a change is the load that was applied.** test/run.sh checks 20,000 readings to 2 microstrain.

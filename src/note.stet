@@ -49,8 +49,13 @@ const min_pulses = 4
 // A pulse may be this far from where a steady note would put it, as a percentage of a period.
 const max_wander_percent = 5
 
-// A pattern that repeats every two or three periods may change them by this percentage.
-const max_pattern_percent = 1
+// A pattern that repeats every two or three periods may change them by one part in `parts`. The
+// limit goes by the sweep, since some leave a fainter pattern in an overtone than others do.
+pub table Scrutiny | parts: Int {
+  full             | 100  // the first sweep of a wire at rest
+  narrow           | 300  // It wakes a fundamental less, and noise can hide much of that.
+  after_narrow     | 200  // Each further sweep can add to the overtone, and cancel the fundamental.
+}
 
 // A note's pitch may fall by this much from the start of a gate to its end. Fading that makes a
 // note read 1 Hz low gives at least twice that, which leaves room for noise.
@@ -83,10 +88,10 @@ fn fills_gate(pulses: [Pulse]) -> Bool {
 
 // Whether one kind of edge comes early and late in a pattern that repeats every `length` periods.
 // Averaging over the gate shows a pattern that's far weaker than the noise on one edge.
-fn has_pattern(pulses: [Pulse], length: Int, edge: fn(Pulse) -> Int) -> Bool {
+fn has_pattern(pulses: [Pulse], length: Int, scrutiny: Scrutiny, edge: fn(Pulse) -> Int) -> Bool {
   require length == 2 or length == 3
   claim every shortest: Size {
-    if is_regular(pulses, edge, shortest) { not result }
+    if is_regular(pulses, edge, shortest, scrutiny) { not result }
   }
 
   periods = (pulses.size - 1) / length * length
@@ -94,7 +99,7 @@ fn has_pattern(pulses: [Pulse], length: Int, edge: fn(Pulse) -> Int) -> Bool {
   for phase in 0..length {
     var share = 0
     for index in phase..periods by length { share += edge(pulses[index + 1]) - edge(pulses[index]) }
-    if (share * length - total).abs() * 100 > total * max_pattern_percent { return true }
+    if (share * length - total).abs() * scrutiny.parts > total { return true }
   }
 
   false
@@ -102,10 +107,10 @@ fn has_pattern(pulses: [Pulse], length: Int, edge: fn(Pulse) -> Int) -> Bool {
 
 // A faint fundamental under a loud overtone shows as a pattern in the overtone's edges. Depending
 // on its phase, it may move only the rising edges or only the falling ones.
-fn is_overtone(pulses: [Pulse]) -> Bool {
+fn is_overtone(pulses: [Pulse], scrutiny: Scrutiny) -> Bool {
   for length in 2..=highest_overtone {
-    if has_pattern(pulses, length, pulse => pulse.rise) { return true }
-    if has_pattern(pulses, length, pulse => pulse.fall) { return true }
+    if has_pattern(pulses, length, scrutiny, pulse => pulse.rise) { return true }
+    if has_pattern(pulses, length, scrutiny, pulse => pulse.fall) { return true }
   }
 
   false
@@ -188,10 +193,17 @@ pub spec fn Note.is_heard_in(self, pulses: [Pulse]) -> Bool {
     and not sags(pulses)
 }
 
-// Whether the time from each edge to the next of its kind is at most 1% over `shortest`.
-spec fn is_regular(pulses: [Pulse], edge: fn(Pulse) -> Int, shortest: Int) -> Bool {
+// Whether the time from each edge to the next of its kind is at most 1% over `shortest`, or 0.5%
+// in a reading that began with a narrow sweep.
+spec fn is_regular(
+  pulses: [Pulse],
+  edge: fn(Pulse) -> Int,
+  shortest: Int,
+  scrutiny: Scrutiny,
+) -> Bool {
+  longest = shortest + if scrutiny == :full { shortest / 100 } else { shortest / 200 }
   every index in 0..pulses.size - 1 {
-    shortest <= edge(pulses[index + 1]) - edge(pulses[index]) <= shortest + shortest / 100
+    shortest <= edge(pulses[index + 1]) - edge(pulses[index]) <= longest
   }
 }
 
@@ -208,7 +220,7 @@ spec fn is_full_note(pulses: [Pulse], band: Band) -> Bool {
 
 // Measures one gate's pulses, or fails with a Rejection. Uneven pulses are never dropped or
 // repaired, since a guess could miscount the periods.
-pub fn measure(pulses: [Pulse], band: Band) -> Note {
+pub fn measure(pulses: [Pulse], band: Band, scrutiny: Scrutiny = :full) -> Note {
   claim if succeeds { band.has(result.pitch) and result.is_heard_in(pulses) }
 
   // No period is so long or so short that it could hide a missed pulse or a spurious one.
@@ -230,14 +242,14 @@ pub fn measure(pulses: [Pulse], band: Band) -> Note {
   }
 
   // A good note is always read, unless it sags or is taken for an overtone. It's never taken for
-  // one if its periods are within 1% of each other.
+  // one if its periods are within 1% of each other, or 0.5% under closer scrutiny.
   claim if is_full_note(pulses, band) {
     succeeds or fails Rejection.sagging(_) or fails Rejection.overtone
   }
 
   claim every shortest: Size {
-    if is_regular(pulses, pulse => pulse.rise, shortest)
-        and is_regular(pulses, pulse => pulse.fall, shortest) {
+    if is_regular(pulses, pulse => pulse.rise, shortest, scrutiny)
+        and is_regular(pulses, pulse => pulse.fall, shortest, scrutiny) {
       never fails Rejection.overtone
     }
   }
@@ -254,8 +266,13 @@ pub fn measure(pulses: [Pulse], band: Band) -> Note {
   pitch = (periods * 2 * ticks_per_second * millihertz_per_hz + half_ticks / 2) / half_ticks
   if is_mains(pitch) { fail Rejection.hum }
   if pitch < band.low { fail Rejection.too_low }
-  if is_overtone(pulses) { fail Rejection.overtone }
+  prove half_ticks <= 20_001 * periods  // The average period is at most that of 400 Hz.
+  prove every index in 1..pulses.size { between(pulses, index - 1, index) <= 2 * 12_000 }
+  if is_overtone(pulses, :full) { fail Rejection.overtone }
   if pitch > band.high { fail Rejection.too_high }
+
+  // Only a note in the band gets closer scrutiny, since the reader waits for an overtone to fade.
+  if is_overtone(pulses, scrutiny) { fail Rejection.overtone }
   if is_sagging(pulses) { fail Rejection.sagging(pitch) }
 
   Note { pitch, quality: (allowed - worst * 100) * 100 / allowed }

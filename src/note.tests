@@ -69,6 +69,27 @@ test "a pattern in either edge shows an overtone" {
   expect measure(pulses, any_pitch) fails :overtone
 }
 
+// 800 Hz, with one edge in every `length` moved so that a period changes by these ticks in 5000.
+fn with_pattern(length: Int, ticks: Int) -> List<Pulse> {
+  var pulses = even_pulses(5000)
+  (rise_by, fall_by) = each((ticks, 0), (0, ticks))
+  for index in 0..pulses.size by length { pulses[index] = pulses[index].moved(rise_by, fall_by) }
+  pulses
+}
+
+test "a pattern may change the periods by 1%, or by a third or a half of that" {
+  (scrutiny, allowed) =
+    each((Scrutiny.full, 50), (Scrutiny.narrow, 16), (Scrutiny.after_narrow, 25))
+  length = each(2, 3)
+  expect measure(with_pattern(length, allowed), any_pitch, scrutiny) succeeds
+  expect measure(with_pattern(length, allowed + 1), any_pitch, scrutiny) fails :overtone
+}
+
+test "a note above the band isn't taken for an overtone because of closer scrutiny" {
+  band = Band { low: 700_000, high: 790_000 }
+  expect measure(with_pattern(2, 50), band, each(Scrutiny.all)) fails :too_high
+}
+
 test "50 and 60 Hz are hum" {
   expect measure(even_pulses(each(80_000, 66_667), each(0, 60_000)), any_pitch) fails :hum
 }

@@ -1,7 +1,7 @@
 // The driver. It plucks one gauge through the board, and times its ringing.
 import ./board { Board, recovery_ticks }
 import ./gate { capture_gate }
-import ./note { Note, Rejection }
+import ./note { Note, Rejection, Scrutiny }
 import ./sweep { Band, Pitch, Sweep }
 import ./timer { ticks_per_ms }
 
@@ -23,10 +23,12 @@ pub type Outcome = heard(Note) | rejected(Rejection)
 fn Outcome.is_quiet(self) -> Bool { self is :rejected(:silent | :faded | :hum) }
 
 // The better of this outcome and a later one. A note beats a rejection, and any reason says more
-// than quiet does. Sagging says less than the other reasons.
+// than quiet does. Sagging says less than the other reasons. Uneven periods say more than an
+// overtone's pattern, since hum can give one to a weak note that another pluck would mend.
 fn Outcome.or_better(self, later: Outcome) -> Outcome {
   is_better = match self {
     :heard(kept) => later is :heard(heard) and heard.quality > kept.quality
+    :rejected(:unsteady) if later == :rejected(:overtone) => false
     :rejected(_) if later is :rejected(:sagging(_)) => @is_quiet()
     :rejected(_) => not later.is_quiet()
   }
@@ -56,8 +58,8 @@ fn pluck(tones: [Int]) {
   Board.pause(recovery_ticks)
 }
 
-fn time_gate(band: Band) -> Outcome {
-  :heard(note.measure(capture_gate(), band) catch reason { return :rejected(reason) })
+fn time_gate(band: Band, scrutiny: Scrutiny) -> Outcome {
+  :heard(note.measure(capture_gate(), band, scrutiny) catch reason { return :rejected(reason) })
 }
 
 // Overtones fade sooner than the fundamental, so waiting can cure what they cause.
@@ -66,11 +68,11 @@ table may_clear_up(reason: Rejection) -> Bool {
   :silent or :faded or :sagging(_) or :hum or :too_low or :too_high => false
 }
 
-fn listen(band: Band) -> Outcome {
-  var outcome = time_gate(band)
+fn listen(band: Band, scrutiny: Scrutiny) -> Outcome {
+  var outcome = time_gate(band, scrutiny)
   for _ in 1..max_gates {
     if not (outcome is :rejected(reason) and may_clear_up(reason)) { break }
-    next = time_gate(band)
+    next = time_gate(band, scrutiny)
     if next.is_quiet() { break }  // The earlier reason says more about what's wrong.
     outcome = next
   }
@@ -78,12 +80,12 @@ fn listen(band: Band) -> Outcome {
   outcome
 }
 
-fn try_sweep(plan: Sweep) -> Outcome {
+fn try_sweep(plan: Sweep, scrutiny: Scrutiny) -> Outcome {
   // It listens for the whole band that it plucked.
   claim before note.measure(_, band) { band == plan.band }
 
   pluck(plan.tones())
-  listen(plan.band)
+  listen(plan.band, scrutiny)
 }
 
 // No reading is out by 1%, and no two modes of a wire are that close.
@@ -128,7 +130,7 @@ spec fn keeps_last_gate(outcome: Outcome) -> Bool {
 // A full sweep, and then a check of what it found. An overtone can hide its fundamental, as when
 // the sweep has canceled what was left of an earlier pluck. So the check plucks only where a
 // fundamental would be, and listens again.
-fn search(range: Band) -> Outcome {
+fn search(range: Band, scrutiny: Scrutiny) -> Outcome {
   claim before note.measure(_, band) { band == range }
 
   // These are one search's share of what `Channel.read` claims.
@@ -159,10 +161,10 @@ fn search(range: Band) -> Outcome {
     every note.measure returned heard { heard.quality <= kept.quality }
   }
 
-  found = try_sweep(sweep.full(range))
+  found = try_sweep(sweep.full(range), scrutiny)
   :heard(heard) = found else return found
   pluck(sweep.undertones(range, heard.pitch))
-  checked = listen(range)
+  checked = listen(range, scrutiny)
 
   // If the wire has gone quiet by now, the check woke nothing.
   if checked.is_quiet() { return found }
@@ -186,9 +188,9 @@ fn search_while_ringing(range: Band) -> Outcome {
   claim are_finds_checked() and capture_gate called
   claim has_heard_two_notes() or keeps_last_gate(result)
 
-  var best = search(range)
+  var best = search(range, :after_narrow)
   if best is :heard(heard) and heard.quality >= clear_quality { return best }
-  best = best.or_better(search(range))
+  best = best.or_better(search(range, :after_narrow))
   for done in 2..max_searches {
     // What `Channel.read` claims of its outcome is true of the best one so far.
     invariant search.calls.size == done and any search returned found { found == best }
@@ -202,7 +204,7 @@ fn search_while_ringing(range: Band) -> Outcome {
     invariant has_heard_two_notes() or keeps_last_gate(best)
 
     if best is not :rejected(:unsteady) { break }
-    best = best.or_better(search(range))
+    best = best.or_better(search(range, :after_narrow))
   }
 
   best
@@ -229,8 +231,8 @@ pub table Sweeps   | description: Str {
 pub data Reading { sweeps: Sweeps, outcome: Outcome }
 
 fn find_note(range: Band, last_pitch: Pitch?) -> Reading {
-  pitch = last_pitch else return Reading { sweeps: :full, outcome: search(range) }
-  outcome = try_sweep(sweep.narrow(range, pitch))
+  pitch = last_pitch else return Reading { sweeps: :full, outcome: search(range, :full) }
+  outcome = try_sweep(sweep.narrow(range, pitch), :narrow)
   if outcome is :heard(_) { return Reading { sweeps: :narrow, outcome } }
   Reading { sweeps: :narrow_then_full, outcome: search_while_ringing(range) }
 }

@@ -290,6 +290,14 @@ test "a healthy gauge isn't dead because two sweeps in a row were partly cancele
   expect Jump { seed, mains_hz: 60.0, range: (400, 2500), pitches, voice }.is_read()
 }
 
+// The first full sweep leaves uneven periods. The second leaves a weak note, in which hum makes a
+// pattern like an overtone's.
+test "a healthy gauge isn't dead because a weak note looked like an overtone" {
+  seed = each(5103, 5443)
+  voice = Voice { decay_ms: 2600.0, second_overtone: 0.1 }
+  expect Jump { seed, mains_hz: 60.0, range: (400, 2500), pitches: (820.7, 413.7), voice }.is_read()
+}
+
 test "a healthy gauge isn't read from the little that a canceled sweep leaves" {
   voice = Voice { ..clean, signal_mv: 100.0, second_overtone: 0.05, third_overtone: 0.05 }
   expect Jump { seed: 180_627, range: (400, 6000), pitches: (1209.9, 1247.6), voice }.is_read()
