@@ -25,6 +25,10 @@ const late_kept: [u8] = embed "../test/golden/late-kept.json"
 const late_kept_report: [u8] = embed "../test/golden/late-kept.txt"
 const late_check: [u8] = embed "../test/golden/late-check.json"
 const late_check_report: [u8] = embed "../test/golden/late-check.txt"
+const late_strained: [u8] = embed "../test/golden/late-strained.json"
+const late_strained_report: [u8] = embed "../test/golden/late-strained.txt"
+const late_cycle: [u8] = embed "../test/golden/late-cycle.json"
+const late_cycle_report: [u8] = embed "../test/golden/late-cycle.txt"
 
 fn with_site(contents: [u8], scene: fn()) {
   scenarios.run(main, autostart: false, () => {
@@ -338,10 +342,20 @@ test "each gauge gets its late baseline in its own round, and keeps it" with sce
   })
 }
 
-test "a late gauge's recovery is unchecked in the first cycle only" with scenarios {
-  with_site(late_check, () => {
+test "a late gauge's recovery is judged from just after its baseline" with scenarios {
+  (file, printed) = each((late_strained, late_strained_report), (late_check, late_check_report))
+  with_site(file, () => {
     expect run_command("site.json --late-baseline --check")
-      == CommandResult { exit_code: 4, stdout: late_check_report.utf8_lossy() }
+      == CommandResult { exit_code: 4, stdout: printed.utf8_lossy() }
+  })
+}
+
+// The soffit is loaded before its baseline, the pier's is in the cycle's last round, and the web
+// misses a change after its own.
+test "a late gauge's recovery is unchecked unless its whole movement was seen" with scenarios {
+  with_site(late_cycle, () => {
+    expect run_command("site.json --late-baseline --check")
+      == CommandResult { exit_code: 1, stdout: late_cycle_report.utf8_lossy() }
   })
 }
 

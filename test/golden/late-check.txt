@@ -24,7 +24,7 @@ soffit   809.988     20.0     2167.7        0.0      95%  narrow  ok
 
 gauge   residual µε  peak µε  ratio  verdict
 deck           +0.1    -41.8     0%  recovered
-soffit            -        -      -  unchecked
+soffit          0.0    +93.1     0%  recovered
 
 Round 5: four trucks (749 ms)
 gauge   pitch Hz  temp °C  strain µε  change µε  quality  sweep        status
@@ -44,4 +44,4 @@ gauge   residual µε  peak µε  ratio  verdict
 deck            0.0    -85.0     0%  recovered
 soffit        +10.9   +239.9     5%  recovered
 
-Checks: 6 passed, 1 failed, 1 unchecked
+Checks: 7 passed, 1 failed, 0 unchecked
