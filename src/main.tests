@@ -465,6 +465,12 @@ fn printed_changes(stdout: Str, number: Int) -> List<Int?> {
   rows.map(row => row.words().list()[4].replace(".", "").to_int())
 }
 
+// The round in which a report says that a gauge took a late baseline.
+fn printed_late_round(stdout: Str, number: Int) -> Int? {
+  rows = stdout.lines().filter(line => line.starts_with("g{number}"))
+  rows.find_where(row => row.ends_with("late baseline"))
+}
+
 // The model follows README.md's words, and shares no code with the checks.
 data ModelRow { second: Int?, third: Int?, verdict: Text }
 
@@ -487,12 +493,19 @@ fn model_change(limits: Limits, change: Int?, calculated: Int) -> ModelRow {
   ModelRow { second: change, third: calculated, verdict }
 }
 
-fn model_recovery(limits: Limits, plan: Plan, changes: [Int?], at: Int) -> ModelRow {
+fn model_recovery(limits: Limits, plan: Plan, stdout: Str, number: Int, at: Int) -> ModelRow {
+  changes = printed_changes(stdout, number)
   var end = at
   while is_recovery(plan, end) { end -= 1 }
   var before = end
   while before > 0 and not is_recovery(plan, before) { before -= 1 }
   unchecked = ModelRow { second: none, third: none, verdict: "unchecked" }
+  if printed_late_round(stdout, number) is some(late) and before < late <= end {
+    was_loaded = plan[1..late].any(round => round.gauges[number].load != 0)
+    if was_loaded or late == end { return unchecked }
+    before = late
+  }
+
   start = changes[before] else return unchecked
   residual = (changes[at] else return unchecked) - start
   var peak = 0
@@ -536,7 +549,7 @@ fn model_check(plan: Plan, limits: Limits, plain: CommandResult) -> CommandResul
       if at == 0 { continue }
       changes = printed_changes(plain.stdout, number)
       row = if is_recovery(plan, at) {
-        model_recovery(limits, plan, changes, at)
+        model_recovery(limits, plan, plain.stdout, number, at)
       } else {
         model_change(limits, changes[at], gauge.calculated else continue)
       }
