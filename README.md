@@ -73,7 +73,7 @@ soffit   830.482     19.5     2277.7     +110.0      95%  narrow  ok
 - Until then its rows are as without the option. A pitch with no temperature gives no strain, so it isn't enough.
 - A baseline under load would hide that load in every later change. So the gauge waits while the round's `load` gives it anything but 0, even in a recovery round. A load on other gauges doesn't hold it up. To give gauges a second chance before the test begins, start with two or more empty rounds.
 - Earlier rounds aren't filled in, so the exit code is still 1, unless a check failed or output was lost.
-- `--check` judges the changes as they're printed, including that 0.0. A gauge that missed round 1 is "unchecked" for its recovery from the first cycle, and can be judged on later ones.
+- `--check` judges the changes as they're printed, including that 0.0. It judges the gauge's recovery from just after its baseline, if nothing had loaded it before. See "Recovery".
 
 The option alters no pitch, temperature or strain, and no row of a gauge that gave a strain in round 1.
 
@@ -161,6 +161,8 @@ In a recovery round, every gauge gets a verdict on the latest *cycle*, which is 
 
 A gauge's *movement* is its change, less its change in the round just before the cycle. The *peak* is its movement of greatest size in the cycle, the earliest in a tie, and the *residual* is its movement now. So strain that an earlier cycle left behind doesn't count against this one.
 
+If a gauge takes a late baseline during a cycle, and no earlier round of the run put a `load` other than 0 on it, that cycle begins just after the baseline, for that gauge. Loads on other gauges have no say. It's "unchecked" for that cycle if it was loaded before its baseline, or if the baseline is in the cycle's last round.
+
 1. "unchecked" if a change is missing now, just before the cycle, or from even one round of the cycle.
 2. "recovered" if the residual's size is at most `residual_percent` of the peak's size, plus the margin.
 3. "not recovered".
@@ -234,7 +236,7 @@ A *gate* is 100 ms of listening. An *edge* is a zero crossing, and a *pulse* is 
 
 The proofs about `--check` start at each round's list of changes and its rounded calculated changes, and end at the verdicts and their count.
 
-- **Verdicts.** Each gauge gets just the verdict that the rules above give, from its own changes and the file's limits. That includes finding the latest cycle, its peak and the residual. Whatever the limits, a change that equals the calculated agrees, and one that goes the wrong way by more than the margin doesn't.
+- **Verdicts.** Each gauge gets just the verdict that the rules above give, from its own changes and the file's limits. That includes finding the latest cycle, where it begins after a late baseline, its peak and the residual. The checks take a gauge's first change for its baseline. Whatever the limits, a change that equals the calculated agrees, and one that goes the wrong way by more than the margin doesn't.
 - **Missing readings.** No check passes unless the gauge gave a change in that round. A recovery also needs one just before the cycle, and in every round of it.
 - **The count.** Each of a round's verdicts is counted once, and only "agrees" and "recovered" as passed.
 - **Checking leaves the readings alone.** The code that checks can't use the board or edit a change, and the simulated gauges are the same whatever `calculated`, `recovery` and `limits` say.

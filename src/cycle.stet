@@ -1,5 +1,5 @@
 // Follows one gauge through the cycles of a load test. A cycle is an unbroken run of loaded rounds,
-// which are those that are neither the baseline nor recovery rounds.
+// and load_test.stet says which rounds those are.
 import ./strain { Microstrain }
 
 pub data Cycle {
@@ -28,6 +28,13 @@ pub spec fn History.is_complete(self) -> Bool {
   0 < @first <= @end <= @changes.size and every at in @first - 1..@end { @changes[at] is not none }
 }
 
+// Whether a gauge took its baseline in this round, which is the first that gave it a change.
+pub spec fn History.is_baseline(self, at: Int) -> Bool {
+  0 <= at < @changes.size
+    and @changes[at] is not none
+    and every earlier in 0..at { @changes[earlier] is none }
+}
+
 spec fn size_of(tenths: Int) -> Int { max(tenths, -tenths) }
 
 spec fn History.gives(self, cycle: Cycle) -> Bool {
@@ -48,6 +55,7 @@ spec fn History.gives(self, cycle: Cycle) -> Bool {
 pub type Tracker {
   // None before the first cycle, or if a change was missing in the latest one or just before it.
   pub readonly latest: Cycle?,
+  pub readonly has_baseline: Bool,
   last_change: Microstrain?,
   was_loaded: Bool,
   pub readonly history: ProofOnly<History> = proof_only(History {}),
@@ -55,6 +63,7 @@ pub type Tracker {
   claim @history.marks_latest_cycle()
   claim (@latest is not none) == @history.is_complete()
   claim if @latest is some(cycle) { @history.gives(cycle) }
+  claim @has_baseline == any at in 0..@history.changes.size { @history.changes[at] is not none }
   claim @was_loaded == (@history.are_loaded.last() else false)
   claim if @history.changes.last() is some(change) {
     @last_change == change
@@ -63,7 +72,7 @@ pub type Tracker {
   }
 
 pub fn Tracker.new() -> Tracker {
-  Tracker { latest: none, last_change: none, was_loaded: false }
+  Tracker { latest: none, has_baseline: false, last_change: none, was_loaded: false }
 }
 
 // The latest cycle, once a loaded round has given this change.
@@ -90,6 +99,7 @@ pub fn Tracker.add_round(edit self, change: Microstrain?, is_loaded: Bool) {
 
   self = Tracker {
     latest,
+    has_baseline: @has_baseline or change is not none,
     last_change: change,
     was_loaded: is_loaded,
     history: proof_only(history),

@@ -1,5 +1,5 @@
 // Gives each round of a load test its verdicts, and counts them.
-import ./cycle { Tracker }
+import ./cycle { History, Tracker }
 import ./site { Site }
 import ./strain { Microstrain }
 import ./verdict { Check }
@@ -26,13 +26,22 @@ pub fn Tally.add(edit self, checks: [Check?]) {
   }
 }
 
+// Whether a round is part of a cycle, for a gauge with this history. Its late baseline isn't, if
+// nothing had loaded it, so its cycle then begins just after that.
+spec fn is_in_cycle(site: Site, number: Int, history: History, at: Int) -> Bool {
+  0 < at < site.rounds.size
+    and 0 <= number < site.gauges.size
+    and not site.rounds[at].recovery
+    and not (history.is_baseline(at) and site.leaves_unloaded_before(at, site.gauges[number].name))
+}
+
 pub type LoadTest { site: read Site, trackers: List<Tracker>, rounds_done: Int = 0 }
   // Each gauge has been followed through every round so far.
   claim @trackers.size == @site.gauges.size and 0 <= @rounds_done <= @site.rounds.size
-  claim every tracker in @trackers {
+  claim every number, tracker in @trackers {
     tracker.history.are_loaded.size == @rounds_done
       and every at, is_loaded in tracker.history.are_loaded {
-        is_loaded == (at > 0 and not @site.rounds[at].recovery)
+        is_loaded == is_in_cycle(@site, number, tracker.history, at)
       }
   }
 
@@ -71,8 +80,14 @@ pub fn LoadTest.check_round(edit self, changes: [Microstrain?]) -> List<Check?> 
   }
 
   round = @site.rounds[@rounds_done]
-  is_loaded = @rounds_done > 0 and not round.recovery
-  for number, edit tracker in @trackers { tracker.add_round(changes[number], is_loaded) }
+  for number, edit tracker in @trackers {
+    // Round 1 is in no cycle, and nor is a late baseline if nothing had loaded its gauge.
+    is_baseline = not tracker.has_baseline and changes[number] is not none
+    is_start = @rounds_done == 0
+      or (is_baseline and @site.leaves_unloaded_before(@rounds_done, @site.gauges[number].name))
+    tracker.add_round(changes[number], not is_start and not round.recovery)
+  }
+
   @rounds_done += 1
 
   limits = @site.limits

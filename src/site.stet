@@ -117,8 +117,20 @@ pub fn Site.has_checks(self) -> Bool {
   @rounds.any(round => round.recovery or not round.calculated.is_empty())
 }
 
+pub spec fn Round.loads(self, gauge: Str) -> Bool {
+  any name, load in @load { name == gauge and load != 0.0 }
+}
+
 // Whether the round puts no load on a gauge, whatever it puts on the others.
 pub fn Round.leaves_unloaded(self, gauge: Str) -> Bool { (@load.get(gauge) else 0.0) == 0.0 }
+
+// Whether none of the rounds before this one puts a load on a gauge.
+pub fn Site.leaves_unloaded_before(self, at: Size, gauge: Str) -> Bool {
+  require at <= @rounds.size
+  claim result == every earlier in 0..at { not @rounds[earlier].loads(gauge) }
+
+  @rounds[..at].all(round => round.leaves_unloaded(gauge))
+}
 
 // The change that's expected of a gauge, to the nearest tenth.
 pub fn Round.calculated_for(self, gauge: Str) -> Microstrain? {

@@ -3,7 +3,7 @@ import ./board { Board }
 import ./gauge { Gauge, Measurement }
 import ./reader { Channel }
 import ./simulation/rig { Rig }
-import ./site { Installation, Round, Site }
+import ./site { Installation, Site }
 import ./timer { ticks_per_ms }
 
 // The measurements are in the order of the site's gauges. `ms` is the board's time.
@@ -84,10 +84,6 @@ spec fn are_as_left(gauges: [Gauge]) -> Bool {
   }
 }
 
-spec fn is_loaded_in(round: Round, gauge: Str) -> Bool {
-  any name, load in round.load { name == gauge and load != 0.0 }
-}
-
 // Passes each round's result to `handle` as soon as it's known.
 pub fn run<E>(site: Site, seed: Int, allows_late_baseline: Bool, handle: fn(RoundResult) fails E) {
   // The gauges are set up only in the first round, and those same gauges are measured in the rest.
@@ -118,7 +114,7 @@ pub fn run<E>(site: Site, seed: Int, allows_late_baseline: Bool, handle: fn(Roun
     last Site.sensors(_, round) returned _
       and may_zero.size == site.gauges.size
       and every number, gauge in site.gauges {
-        may_zero[number] == (allows_late_baseline and not is_loaded_in(round, gauge.name))
+        may_zero[number] == (allows_late_baseline and not round.loads(gauge.name))
       }
   } except [handle]
 
