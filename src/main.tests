@@ -29,6 +29,8 @@ const late_strained: [u8] = embed "../test/golden/late-strained.json"
 const late_strained_report: [u8] = embed "../test/golden/late-strained.txt"
 const late_cycle: [u8] = embed "../test/golden/late-cycle.json"
 const late_cycle_report: [u8] = embed "../test/golden/late-cycle.txt"
+const late_calculated: [u8] = embed "../test/golden/late-calculated.json"
+const late_calculated_report: [u8] = embed "../test/golden/late-calculated.txt"
 
 fn with_site(contents: [u8], scene: fn()) {
   scenarios.run(main, autostart: false, () => {
@@ -356,6 +358,13 @@ test "a late gauge's recovery is unchecked unless its whole movement was seen" w
   with_site(late_cycle, () => {
     expect run_command("site.json --late-baseline --check")
       == CommandResult { exit_code: 1, stdout: late_cycle_report.utf8_lossy() }
+  })
+}
+
+test "a late baseline isn't checked against its own round's calculation" with scenarios {
+  with_site(late_calculated, () => {
+    expect run_command("site.json --late-baseline --check")
+      == CommandResult { exit_code: 1, stdout: late_calculated_report.utf8_lossy() }
   })
 }
 
