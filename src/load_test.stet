@@ -79,6 +79,13 @@ pub fn LoadTest.check_round(edit self, changes: [Microstrain?]) -> List<Check?> 
     }
   }
 
+  // No check of any kind compares a baseline with itself.
+  claim every number, check in result {
+    if @trackers[number].history.is_baseline(old @rounds_done) and check is some(given) {
+      given.verdict == :unchecked and given.measured is none
+    }
+  }
+
   round = @site.rounds[@rounds_done]
   for number, edit tracker in @trackers {
     // Round 1 is in no cycle, and nor is a late baseline if nothing had loaded its gauge.

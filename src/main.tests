@@ -556,11 +556,16 @@ fn model_check(plan: Plan, limits: Limits, plain: CommandResult) -> CommandResul
     var rows: List<List<Text>> = [["gauge", "{second} µε", "{third} µε", "ratio", "verdict"]]
     for number, gauge in plan[at].gauges {
       if at == 0 { continue }
-      changes = printed_changes(plain.stdout, number)
       row = if is_recovery(plan, at) {
         model_recovery(limits, plan, plain.stdout, number, at)
       } else {
-        model_change(limits, changes[at], gauge.calculated else continue)
+        changes = printed_changes(plain.stdout, number)
+        is_late = printed_late_round(plain.stdout, number) == at
+        model_change(
+          limits,
+          if is_late { none } else { changes[at] },
+          gauge.calculated else continue,
+        )
       }
 
       rows.push(row.cells(number))
