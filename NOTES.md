@@ -12,7 +12,7 @@
 6. A change is measured only from the same gauge's unloaded reading, and temperature alone doesn't show up as a change.
 7. A wire whose signal is as good as README.md's table asks is never called dead, and is read to within 1 Hz. Its rounds stay quick.
 8. A note that's refused for fading never gives a strain, a baseline or the center of a narrow sweep.
-9. No check passes unless every reading that it rests on gave a change.
+9. No check passes unless every reading that it rests on gave a change, and none compares a baseline with itself.
 10. Checking never alters a reading, a baseline or a change.
 11. Once a gauge has a baseline, nothing replaces it during the run.
 12. `--late-baseline` alters no pitch, temperature or strain, and no row of a gauge that gave a strain in round 1.

@@ -73,7 +73,7 @@ soffit   830.482     19.5     2277.7     +110.0      95%  narrow  ok
 - Until then its rows are as without the option. A pitch with no temperature gives no strain, so it isn't enough.
 - A baseline under load would hide that load in every later change. So the gauge waits while the round's `load` gives it anything but 0, even in a recovery round. A load on other gauges doesn't hold it up. To give gauges a second chance before the test begins, start with two or more empty rounds.
 - Earlier rounds aren't filled in, so the exit code is still 1, unless a check failed or output was lost.
-- `--check` judges the changes as they're printed, including that 0.0. It judges the gauge's recovery from just after its baseline, if nothing had loaded it before. See "Recovery".
+- `--check` leaves that 0.0 "unchecked", since it would be 0.0 whatever was read. It judges the gauge's recovery from just after its baseline, if nothing had loaded it before. See "Recovery".
 
 The option alters no pitch, temperature or strain, and no row of a gauge that gave a strain in round 1.
 
@@ -136,7 +136,7 @@ soffit        +11.1   +188.2     6%  recovered
 Checks: 5 passed, 0 failed, 0 unchecked
 ```
 
-Only "agrees" and "recovered" pass. "unchecked" neither passes nor fails, and its row has "-" for every number but the calculated. The missing change behind it still gives exit code 1, if nothing failed.
+Only "agrees" and "recovered" pass. "unchecked" neither passes nor fails, and its row has "-" for every number but the calculated. The missing change behind it, or behind a late baseline, still gives exit code 1, if nothing failed.
 
 The ratio is the second column over the third, as a whole percentage, or "-" if the third is zero. Verdicts use the strains as printed and never the rounded ratio, so two rows with the same ratio can differ. Ratios and calculated changes are rounded with halves away from zero.
 
@@ -150,7 +150,7 @@ The ratio is the second column over the third, as a whole percentage, or "-" if 
 ### Against the calculation
 Each gauge named in a round's `calculated` gets the first of these verdicts that applies. If its calculated change is negative, it's judged with the signs of both changes flipped.
 
-1. "unchecked" if it has no change in this round.
+1. "unchecked" if it has no change in this round, or takes its late baseline in it.
 2. "agrees" if the change is from `low_percent` of the calculated, less the margin, to `high_percent` of it, plus the margin, ends included.
 3. "high" if it's above that, or the calculated is zero.
 4. "reversed" if it's below minus the margin.
@@ -237,7 +237,7 @@ A *gate* is 100 ms of listening. An *edge* is a zero crossing, and a *pulse* is 
 The proofs about `--check` start at each round's list of changes and its rounded calculated changes, and end at the verdicts and their count.
 
 - **Verdicts.** Each gauge gets just the verdict that the rules above give, from its own changes and the file's limits. That includes finding the latest cycle, where it begins after a late baseline, its peak and the residual. The checks take a gauge's first change for its baseline. Whatever the limits, a change that equals the calculated agrees, and one that goes the wrong way by more than the margin doesn't.
-- **Missing readings.** No check passes unless the gauge gave a change in that round. A recovery also needs one just before the cycle, and in every round of it.
+- **Missing readings.** No check passes unless the gauge gave a change in that round. A recovery also needs one just before the cycle, and in every round of it. A gauge that's checked in the round of its first change, which is its baseline, is always "unchecked".
 - **The count.** Each of a round's verdicts is counted once, and only "agrees" and "recovered" as passed.
 - **Checking leaves the readings alone.** The code that checks can't use the board or edit a change, and the simulated gauges are the same whatever `calculated`, `recovery` and `limits` say.
 - **Misplaced fields.** A file is never accepted with a recovery round first or second, or with a calculated change in round 1 or a recovery round.

@@ -58,14 +58,17 @@ pub fn LoadTest.check_round(edit self, changes: [Microstrain?]) -> List<Check?> 
     tracker.history.changes == (old @trackers)[number].history.changes + [changes[number]]
   }
 
-  // Each gauge is judged on its own changes and its own calculation, by the site's limits.
+  // Each gauge is judged on its own changes and its own calculation, by the site's limits. Its
+  // baseline counts as no change.
   claim result.size == changes.size
   claim every number, check in result {
     judged = @site.rounds[old @rounds_done]
+    is_baseline = @trackers[number].history.is_baseline(old @rounds_done)
+    change = if is_baseline { none } else { changes[number] }
     if judged.recovery {
-      check == @site.limits.check_recovery(changes[number], @trackers[number].latest)
+      check == @site.limits.check_recovery(change, @trackers[number].latest)
     } else if judged.calculated_for(@site.gauges[number].name) is some(calculated) {
-      check == @site.limits.check_change(changes[number], calculated)
+      check == @site.limits.check_change(change, calculated)
     } else {
       check is none
     }
@@ -87,11 +90,15 @@ pub fn LoadTest.check_round(edit self, changes: [Microstrain?]) -> List<Check?> 
   }
 
   round = @site.rounds[@rounds_done]
+  are_baselines = List.filled_by(changes.size, number => {
+    not @trackers[number].has_baseline and changes[number] is not none
+  })
+
   for number, edit tracker in @trackers {
     // Round 1 is in no cycle, and nor is a late baseline if nothing had loaded its gauge.
-    is_baseline = not tracker.has_baseline and changes[number] is not none
+    name = @site.gauges[number].name
     is_start = @rounds_done == 0
-      or (is_baseline and @site.leaves_unloaded_before(@rounds_done, @site.gauges[number].name))
+      or (are_baselines[number] and @site.leaves_unloaded_before(@rounds_done, name))
     tracker.add_round(changes[number], not is_start and not round.recovery)
   }
 
@@ -99,10 +106,12 @@ pub fn LoadTest.check_round(edit self, changes: [Microstrain?]) -> List<Check?> 
 
   limits = @site.limits
   List.filled_by(changes.size, number => {
+    // A baseline's change is 0 whatever was read, so there's nothing in it to judge.
+    change = if are_baselines[number] { none } else { changes[number] }
     if round.recovery {
-      return some(limits.check_recovery(changes[number], @trackers[number].latest))
+      return some(limits.check_recovery(change, @trackers[number].latest))
     }
 
-    some(limits.check_change(changes[number], try round.calculated_for(@site.gauges[number].name)))
+    some(limits.check_change(change, try round.calculated_for(@site.gauges[number].name)))
   })
 }
