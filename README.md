@@ -17,7 +17,7 @@ deck     902.568     19.5     2690.4      -60.0      97%  narrow       ok
 soffit   845.344     19.5     2360.0     +209.9      93%  narrow+full  ok
 ```
 
-The time of a round is the simulated board's. Quality is 100% for perfectly even cycles, and 0% for the most uneven that are accepted. A typical reading is within 0.1 Hz, and "Fading notes" below gives the worst that were measured.
+The time of a round is the simulated board's. Quality is 100% for perfectly even cycles, and 0% for the most uneven that are accepted. A typical reading is within 0.1 Hz, and "Fading notes" below gives the worst that were seen, which aren't bounds.
 
 examples/viaduct.json has hum, overtones and broken gauges. `--seed N` gives other noise and timing. The exit code is 0 if every gauge gave a change in every round, 1 if any didn't, 2 for a bad file or command line, and 3 if output was lost. With `--check` it's 4 if any check failed, unless output was lost.
 
@@ -147,6 +147,8 @@ The ratio is the second column over the third, as a whole percentage, or "-" if 
 | `residual_percent` | 20 | The greatest residual, as a whole percentage of the peak, from 0 to 100 |
 | `margin` | 2 | The microstrain allowed for reading error, from 0 to 100, in tenths |
 
+**A poor signal's baseline can be out by more than the margin, and so turn a verdict** either way. Its error is in every later change, and "Fading notes" shows one of over 22 microstrain. A row's quality is that of its own reading, and says nothing of its baseline. No reading is flagged for its quality.
+
 ### Against the calculation
 Each gauge named in a round's `calculated` gets the first of these verdicts that applies. If its calculated change is negative, it's judged with the signs of both changes flipped.
 
@@ -211,6 +213,15 @@ The aim is that no pitch is over 1 Hz out where hum, noise and overtones are no 
 | Poorer | Short and faint, with loud overtones | 181,598 | 513 | 2.6 | 17 | 29 |
 
 The microstrain are those of one reading, at a gauge factor of 3.304. A hertz is `gauge_factor × f/500` microstrain, so it costs more at a high pitch. A change has the baseline's error in it too.
+
+**All of these figures are the worst seen, and not bounds.** A later search found an error of 2.9 Hz, below 1200 Hz. With `--seed 268`, this baseline is that much too low. The empty bridge then shows +22.7 microstrain and "ok", at a quality of 95%.
+
+```json
+{"gauges": [{"name": "a", "gauge_factor": 3.304, "pitch_hz": 1196.6,
+             "signal": {"signal_mv": 74, "decay_ms": 73, "hum_mv": 0, "noise_mv": 0.01,
+                        "second_overtone": 0, "third_overtone": 4}}],
+ "rounds": [{"name": "e"}, {"name": "still empty"}]}
+```
 
 ## How it's built
 src/reader.stet is the driver. It sees only the port in src/board.stet: a multiplexer, a coil, a 16-bit timer at 4 MHz, a queue of 32 captured edges and a thermistor. src/simulation/ implements that port, by driving a model of each wire sample by sample. src/gate.stet pairs the edges of 100 ms into pulses, and src/note.stet turns those into a pitch, or rejects them.

@@ -142,6 +142,20 @@ test "a note that reads low under load is refused, and isn't the last good pitch
   })
 }
 
+// README.md gives these figures. If they change, so must it.
+test "the worst error that's been seen is as README.md says" with scenarios {
+  text = """
+    \{"gauges": [\{"name": "deck", "gauge_factor": 3.304, "pitch_hz": 1196.6,
+                 "signal": \{"signal_mv": 74, "decay_ms": 73, "hum_mv": 0, "noise_mv": 0.01,
+                            "second_overtone": 0, "third_overtone": 4}}],
+     "rounds": [{unloaded}]}
+    """
+  with_site(text, () => {
+    expect deck_rows(run_command("site.json --seed 268"))
+      == ["1193.696 20.0 4707.9 0.0 9% full ok", "1196.566 20.0 4730.6 +22.7 95% narrow ok"]
+  })
+}
+
 test "a short note that's loud enough is read" with scenarios {
   signal = `{"decay_ms": 100, "signal_mv": 500, "hum_mv": 0, "noise_mv": 0.01}`
   stdout = """
