@@ -34,7 +34,6 @@
 - Rounds are taken to be far enough apart that every wire starts at rest.
 - A calculated change has to be in range before it's rounded, so 1,000,000.04 is refused. It's rounded as written if it has up to 15 significant digits, and otherwise from the nearest 64-bit float.
 - A calculated change of 0 counts as one, so it's refused in round 1 and in a recovery round. An empty `calculated` is allowed in any round, and gives nothing to check.
-- A `margin` that's finer than a tenth is refused, and not rounded. So is a percentage that's written with a point, such as 60.0.
 - The bounds that the limits give aren't rounded, so a change of 54.3 is above a bound of 54.25.
 - A load in a recovery round counts as an earlier load, when a late baseline comes in a later cycle. One that's taken in a recovery round is unchecked there, and the next cycle is judged as usual, whatever loads came before.
 - A gauge that gave no change in one recovery round can still be judged in the next. If it gave none in the last of them, it's unchecked for the cycle that follows.

@@ -22,14 +22,16 @@ The time of a round is the simulated board's. Quality is 100% for perfectly even
 examples/viaduct.json has hum, overtones and broken gauges. `--seed N` gives other noise and timing. The exit code is 0 if every gauge gave a change in every round, 1 if any didn't, 2 for a bad file or command line, and 3 if output was lost. With `--check` it's 4 if any check failed, unless output was lost.
 
 ## The file
-It's JSON, with `gauges`, `rounds`, optional `limits` (see "Checking a load test") and an optional `mains_hz` of 50 (the default) or 60. The first round is the baseline, and can't have a load.
+It's JSON, with `gauges`, `rounds`, optional `limits` (see "Checking a load test") and an optional `mains_hz` of 50 (the default) or 60, written as a whole number. The first round is the baseline, and can't have a load.
+
+A number with more decimals than its field allows is refused, and not rounded, though zeros at its end don't count. A *whole number* is written with no point and no exponent, so 450.0 is refused. The other numbers can have any decimals.
 
 | A gauge's field | Default | Meaning |
 |-|-|-|
 | `name` | required | Different for each gauge |
-| `gauge_factor` | required | Microstrain per digit, above 0 and up to 10. A pitch of f Hz is f²/1000 digits |
-| `thermal_factor` | 2.2 | Microstrain per °C, within ±100: the wire's expansion less the concrete's |
-| `low_hz`, `high_hz` | 450, 1200 | The range of a full sweep, within 400 to 6000 |
+| `gauge_factor` | required | Microstrain per digit, above 0 and up to 10, with at most 4 decimals. A pitch of f Hz is f²/1000 digits |
+| `thermal_factor` | 2.2 | Microstrain per °C, within ±100, with at most 2 decimals: the wire's expansion less the concrete's |
+| `low_hz`, `high_hz` | 450, 1200 | The range of a full sweep, as whole numbers from 400 to 6000, with `low_hz` the lower |
 | `pitch_hz` | required | The simulated wire's pitch, unloaded at 20 °C, up to 20,000 |
 | `signal` | | An object with any of the following, for the simulation |
 | &emsp;`signal_mv`, `hum_mv`, `noise_mv` | 30, 2, 0.2 | Levels, up to 1000 |
@@ -39,7 +41,7 @@ It's JSON, with `gauges`, `rounds`, optional `limits` (see "Checking a load test
 | A round's field | Default | Meaning |
 |-|-|-|
 | `name` | required | Its heading |
-| `celsius` | 20 | The temperature of every gauge, from -40 to 85 |
+| `celsius` | 20 | The temperature of every gauge, from -40 to 85, with at most 2 decimals |
 | `load` | none | The microstrain at each named gauge, within ±1,000,000. Stretching is positive |
 | `broken_wires`, `broken_thermistors` | none | Lists of gauges that have that fault in this round |
 | `calculated` | none | The expected change of each named gauge, in microstrain within ±1,000,000. It's rounded to a tenth |
@@ -142,10 +144,10 @@ The ratio is the second column over the third, as a whole percentage, or "-" if 
 
 | A field of `limits` | Default | Meaning |
 |-|-|-|
-| `low_percent` | 60 | The least change that agrees, as a whole percentage of the calculated, from 0 to 100 |
-| `high_percent` | 110 | The greatest, from 100 to 1000 |
-| `residual_percent` | 20 | The greatest residual, as a whole percentage of the peak, from 0 to 100 |
-| `margin` | 2 | The microstrain allowed for reading error, from 0 to 100, in tenths |
+| `low_percent` | 60 | The least change that agrees, as a percentage of the calculated. A whole number from 0 to 100 |
+| `high_percent` | 110 | The greatest. A whole number from 100 to 1000 |
+| `residual_percent` | 20 | The greatest residual, as a percentage of the peak. A whole number from 0 to 100 |
+| `margin` | 2 | The microstrain allowed for reading error, from 0 to 100, with at most 1 decimal |
 
 **A poor signal's baseline can be out by more than the margin, and so turn a verdict** either way. Its error is in every later change, and "Fading notes" shows one of over 22 microstrain. A row's quality is that of its own reading, and says nothing of its baseline. No reading is flagged for its quality.
 
@@ -171,7 +173,7 @@ If a gauge takes a late baseline during a cycle, and no earlier round of the run
 
 ### Files that are refused
 These give exit code 2 before any reading:
-- a value out of range, or an unknown gauge in `calculated`
+- a value out of range or with too many decimals, or an unknown gauge in `calculated`
 - a calculated change in round 1 or in a recovery round
 - a recovery round that's first or second
 - `--check` on a file with no calculated change and no recovery round.

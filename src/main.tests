@@ -86,6 +86,15 @@ test "a missing or mistaken file is refused, with exit code 2" with scenarios {
   })
 }
 
+test "a number with too many decimals is refused, with exit code 2" with scenarios {
+  with_site(footbridge.replace("3.304", "0.39102"), () => {
+    expect run_command("site.json") == CommandResult {
+      exit_code: 2,
+      stderr: "vwire: \"gauges[0].gauge_factor\": must have at most 4 digits after the point\n",
+    }
+  })
+}
+
 test "lost output is exit code 3" with scenarios {
   with_site(footbridge, () => {
     process = start_command("site.json")

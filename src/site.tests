@@ -56,6 +56,34 @@ test "a field that's out of range or misspelled is named" {
   expect problem(gauge, unloaded).contains(word)
 }
 
+// The limits' own fields are tested below.
+test "each number can have the decimals that README.md gives, and no more" {
+  text = """
+    \{"mains_hz": 50,
+     "gauges": [\{"name": "a", "gauge_factor": 0.3911, "thermal_factor": 2.12, "low_hz": 450,
+                 "high_hz": 1200, "pitch_hz": 905.123456789, "signal": \{"hum_mv": 0.123456789}}],
+     "rounds": [\{"name": "r", "celsius": 21.11}, \{"name": "r", "load": \{"a": 1.123456789}}]}
+    """
+  (name, allowed, refused) = each(
+    ("gauge_factor", "0.3911", "0.39102"),
+    ("thermal_factor", "2.12", "2.125"),
+    ("celsius", "21.11", "21.111"),
+    ("low_hz", "450", "450.0"),
+    ("low_hz", "450", "45e1"),
+    ("high_hz", "1200", "1200.0"),
+    ("mains_hz", "50", "50.0"),
+  )
+
+  field = "\"{name}\": "
+  expect parse(text) succeeds
+  if allowed.has('.') {
+    expect parse(text.replace(field + allowed, "{field}{allowed}00")) succeeds
+  }
+
+  message = "{parse(text.replace(field + allowed, field + refused)).mains_hz}" catch e { "{e}" }
+  expect message.contains(name)
+}
+
 test "a site needs a gauge and a round" {
   expect problem("", unloaded).contains("can't be empty")
   expect problem(one_gauge, "").contains("can't be empty")
