@@ -1,7 +1,7 @@
 # Notes
 
 ## Open questions
-- **Should `--late-baseline` ever take a baseline under load?** Its ticket says "its next reading that gives one", but rule 6 allows only an unloaded reading. Here rule 6 wins, so a gauge waits for a round that puts no load on it. Otherwise one that was first read under 110 microstrain would show 0.0 then, and -110.0 with the status "ok" once the bridge was empty.
+None.
 
 ## Rules that must always hold
 1. No reading contains a crossing that was captured while the coil was driven, or that came from the previous gauge.
@@ -9,7 +9,7 @@
 3. Periods are counted and timed exactly, however often the timer wraps around.
 4. A note whose periods are inconsistent gives no strain value.
 5. Mains hum and the second and third overtones are never reported as a gauge's pitch, whichever sweep heard them. Where noise leaves the crossings unable to settle it, README.md's rule for overtones decides, within its measured limit. The guard covers no higher overtone.
-6. A change is measured only from the same gauge's unloaded reading, and temperature alone doesn't show up as a change.
+6. A change is measured only from the same gauge's unloaded reading, and temperature alone doesn't show up as a change. So `--late-baseline` never takes a baseline under load, however little strain remains.
 7. A wire whose signal is as good as README.md's table asks is never called dead, and is read to within 1 Hz. Its rounds stay quick.
 8. A note that's refused for fading never gives a strain, a baseline or the center of a narrow sweep.
 9. No check passes unless every reading that it rests on gave a change, and none compares a baseline with itself.

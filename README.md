@@ -73,7 +73,7 @@ soffit   830.482     19.5     2277.7     +110.0      95%  narrow  ok
 
 - In that round its change is 0.0, and its status is "late baseline". From then on its change is its strain less that baseline, which nothing replaces. Each gauge goes its own way.
 - Until then its rows are as without the option. A pitch with no temperature gives no strain, so it isn't enough.
-- A baseline under load would hide that load in every later change. So the gauge waits while the round's `load` gives it anything but 0, even in a recovery round. A load on other gauges doesn't hold it up. To give gauges a second chance before the test begins, start with two or more empty rounds.
+- A baseline under load would hide that load in every later change. So the gauge waits while the round's `load` gives it anything but 0, however little, and even in a recovery round. A load on other gauges doesn't hold it up. To give gauges a second chance before the test begins, start with two or more empty rounds.
 - Earlier rounds aren't filled in, so the exit code is still 1, unless a check failed or output was lost.
 - `--check` leaves that 0.0 "unchecked", since it would be 0.0 whatever was read. It judges the gauge's recovery from just after its baseline, if nothing had loaded it before. See "Recovery".
 
