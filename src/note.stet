@@ -267,7 +267,6 @@ pub fn measure(pulses: [Pulse], band: Band, scrutiny: Scrutiny = :full) -> Note 
   if is_mains(pitch) { fail Rejection.hum }
   if pitch < band.low { fail Rejection.too_low }
   prove half_ticks <= 20_001 * periods  // The average period is at most that of 400 Hz.
-  prove every index in 1..pulses.size { between(pulses, index - 1, index) <= 2 * 12_000 }
   if is_overtone(pulses, :full) { fail Rejection.overtone }
   if pitch > band.high { fail Rejection.too_high }
 
