@@ -242,12 +242,12 @@ A *gate* is 100 ms of listening. An *edge* is a zero crossing, and a *pulse* is 
 - **Good notes are accepted.** A gate's pulses give a pitch if they're steady, don't sag, miss at most three periods of the gate, have a rate in the band that was swept, and have periods within 1% of each other, or 0.5% in a reading that began with a narrow sweep. A gauge whose last gate gave a pitch is never called dead, unless that was an overtone check which heard a different note. Of the pitches that pass their checks in one reading, the one with the highest quality is reported. That a wire gives such pulses, and that a higher quality means a more even note, are only tested.
 - **Dead gauges.** A gauge is called dead only after the coil has swept its whole range in that round, and the reader has then listened. That sweep's tones last at least a millisecond each, and are at most about a 120th of the range apart. That they wake the wire is only tested.
 - **Narrow sweeps.** If the reader has a last good pitch for a gauge, it starts with a narrow sweep. If that fails, it tries at least twice more before it calls the gauge dead. It's only tested that the pitch is remembered between rounds, that the coil plays the narrow sweep's tones, and that more than one of the later tries covers the whole range.
-- **Overtones.** A pitch that a full sweep finds is checked by plucking at a half and a third of it, and listening again. It's kept only if the reader then hears the same note to within 1%, silence, only hum, or a note that dies before the gate ends. A different note rules it out, even one that sags, and is never reported in its place. A narrow sweep has no such check. It's only tested that the reader tells those sounds apart, and that either kind of sweep exposes an overtone.
+- **Overtones.** A pitch that a full sweep finds is checked by plucking at a half and a third of it, and listening again. It's kept only if the reader then hears the same note to within 1%, silence, only hum, or a note that dies before the gate ends. A different note rules it out, even one that sags, and is never reported in its place. A narrow sweep has no such check. It's only tested that the reader tells those sounds apart, that either kind of sweep exposes an overtone, and that a pattern over its limit is refused.
 - **The strain.** It's the formula above, to the nearest tenth, of that measurement's own pitch and temperature and that gauge's factors. There's a strain exactly when there's both a pitch and a temperature. A higher pitch never gives less strain, and a pitch that moved by just what the thermal factor gives for a change of temperature gives the same strain. Turning the thermistor's reading into degrees is only tested.
 - **The change.** It's the strain less the same gauge's baseline, which is its strain in the first round if it gave one. Once a gauge has a baseline, later rounds never alter it, and a file whose first round has a load is never accepted.
 - **Late baselines.** Without `--late-baseline`, a gauge that gave no strain in the first round never gets a baseline. With it, the gauge takes the first strain that it gives in a round whose `load` has nothing for it but 0, and never one under load. Just that measurement is marked as a late baseline.
 
-The proofs about `--check` start at each round's list of changes and its rounded calculated changes, and end at the verdicts and their count.
+The proofs about `--check` start at each round's list of changes, its loads and its rounded calculated changes, and end at the verdicts and their count.
 
 - **Verdicts.** Each gauge gets just the verdict that the rules above give, from its own changes and the file's limits. That includes finding the latest cycle, where it begins after a late baseline, its peak and the residual. The checks take a gauge's first change for its baseline. Whatever the limits, a change that equals the calculated agrees, and one that goes the wrong way by more than the margin doesn't.
 - **Missing readings.** No check passes unless the gauge gave a change in that round. A recovery also needs one just before the cycle, and in every round of it. A gauge that's checked in the round of its first change, which is its baseline, is always "unchecked".

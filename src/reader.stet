@@ -295,6 +295,9 @@ pub fn Channel.read(edit self) -> Reading {
     was_found_by_full_sweep(heard)
   }
 
+  // Every gate gets closer scrutiny if the reading began with a narrow sweep, and otherwise none.
+  claim before note.measure(_, _, scrutiny) { (scrutiny == :full) == (old @last_pitch is none) }
+
   // A check's verdict stands, unless another search does better.
   claim result.sweeps == :narrow or any search returned found { found == result.outcome }
 
