@@ -7,31 +7,27 @@ None.
 1. No reading contains a crossing that was captured while the coil was driven, or that came from the previous gauge.
 2. No gauge is called dead until it has had a full sweep in that round.
 3. Periods are counted and timed exactly, however often the timer wraps around.
-4. A note whose periods are inconsistent gives no strain value.
+4. A note whose periods are inconsistent, or that's refused for fading, never gives a strain, a baseline or the center of a narrow sweep.
 5. Mains hum and the second and third overtones are never reported as a gauge's pitch, whichever sweep heard them. Where noise leaves the crossings unable to settle it, README.md's rule for overtones decides, within its measured limit. The guard covers no higher overtone.
-6. A change is measured only from the same gauge's unloaded reading, and temperature alone doesn't show up as a change. So `--late-baseline` never takes a baseline under load, however little strain remains.
+6. A change is measured only from the same gauge's baseline. That's its strain in round 1 or, with `--late-baseline`, the first that it gives in a round that puts no load on it. A baseline is never taken under load, however little strain remains, and nothing replaces it during the run.
 7. A wire whose signal is as good as README.md's table asks is never called dead, and is read to within 1 Hz. Its rounds stay quick.
-8. A note that's refused for fading never gives a strain, a baseline or the center of a narrow sweep.
+8. Temperature alone doesn't show up as a change. The concrete's free expansion is taken out along with the wire's, which leaves the strain due to load.
 9. No check passes unless every reading that it rests on gave a change, and none compares a baseline with itself.
-10. Checking never alters a reading, a baseline or a change.
-11. Once a gauge has a baseline, nothing replaces it during the run.
-12. `--late-baseline` alters no pitch, temperature or strain, and no row of a gauge that gave a strain in round 1.
+10. Checking never alters a reading, a baseline or a change. So `calculated` and `recovery` have no say in when a baseline is taken.
+11. `--late-baseline` alters no pitch, temperature or strain, and no row of a gauge that gave a strain in round 1.
 
 ## Other rules
 - Nothing is saved between runs, so each run takes its own baselines.
-- The corrected strain is the strain due to load, so the concrete's free expansion is taken out along with the wire's.
+- Rounds are taken to be far enough apart that every wire starts at rest.
 - A narrow sweep covers 3% to each side of the last good pitch, and accepts only a pitch in that band.
 - Every sweep also passes through a half and a third of its band, to wake the fundamental of a slack wire.
-- A pitch that a full sweep finds is checked by plucking below it, harder than the sweeps did, and listening again. If a different note is heard then, the sweep has failed with "ringing on an overtone".
-- A full sweep whose note is refused for fading has failed, and gets no overtone check. If another full sweep of that reading fails for more than silence, hum or a short note, the gauge shows that reason.
-- If the full sweep after a failed narrow one fails or gives a quality below 80%, it's repeated, since two plucks can cancel. While the periods stay inconsistent, there are up to five full sweeps, which take about 4 s. A sweep that seems to hear an overtone doesn't end that, or replace that reason.
-- A note above the band that was swept is called an overtone only at the limit of 1%, and is otherwise "pitch above range".
 - The reader times up to five gates of 100 ms after a pluck, while an overtone or uneven periods may still clear up.
+- An overtone check plucks harder than the sweeps did. A full sweep whose note is refused for fading has failed, and gets no such check.
+- If the full sweep after a failed narrow one fails or gives a quality below 80%, it's repeated, since two plucks can cancel. While the periods stay inconsistent, there are up to five full sweeps, which take about 4 s. A sweep that seems to hear an overtone doesn't end that.
+- When several full sweeps fail, the gauge shows the reason that says most. Silence, hum and a note that dies away say least, and the first of them stands. A note that's refused for fading says more. Any other reason says more still, and the latest stands, except that "ringing on an overtone" never replaces "inconsistent periods".
+- A note above the band that was swept is called an overtone only at the limit of 1%, and is otherwise "pitch above range".
 - "Dead" means that there was no trustworthy pitch in this round, and the reason follows it. The gauge is tried again in the next round, starting around its last good pitch.
-- A gauge that gave no strain in the first round shows "no baseline", and has no change for the rest of the run. With `--late-baseline`, that lasts only until it gives a strain in a round that puts no load on it.
-- For a late baseline, a gauge is unloaded if the round's `load` leaves it out or gives it exactly 0, whatever the other gauges bear and whatever earlier rounds did. Strain that remains in a recovery round counts as load. `recovery` and `calculated` have no say, by rule 10.
 - A gauge whose thermistor is broken shows its pitch, and no strain.
-- Rounds are taken to be far enough apart that every wire starts at rest.
 - A calculated change has to be in range before it's rounded, so 1,000,000.04 is refused. It's rounded as written if it has up to 15 significant digits, and otherwise from the nearest 64-bit float.
 - A calculated change of 0 counts as one, so it's refused in round 1 and in a recovery round. An empty `calculated` is allowed in any round, and gives nothing to check.
 - The bounds that the limits give aren't rounded, so a change of 54.3 is above a bound of 54.25.
