@@ -2,35 +2,9 @@
 import json
 import unicode
 import server/scenarios { CommandResult, run_command, start_command, write_file }
+import ./end_to_end/printed { Row, rows_of, tenths_in }
+import ./end_to_end/samples { example, golden }
 import ./verdict { Limits }
-
-const footbridge: [u8] = embed "../examples/footbridge.json"
-const footbridge_report: [u8] = embed "../test/golden/footbridge.txt"
-const viaduct: [u8] = embed "../examples/viaduct.json"
-const viaduct_report: [u8] = embed "../test/golden/viaduct.txt"
-const verdicts: [u8] = embed "../test/golden/verdicts.json"
-const verdicts_report: [u8] = embed "../test/golden/verdicts.txt"
-const trucks: [u8] = embed "../examples/load-test.json"
-const trucks_report: [u8] = embed "../test/golden/load-test.txt"
-const cycles: [u8] = embed "../test/golden/cycles.json"
-const cycles_report: [u8] = embed "../test/golden/cycles.txt"
-const strict: [u8] = embed "../test/golden/limits.json"
-const strict_report: [u8] = embed "../test/golden/limits.txt"
-const loose_lead: [u8] = embed "../examples/loose-lead.json"
-const loose_lead_report: [u8] = embed "../test/golden/loose-lead.txt"
-const loose_lead_late_report: [u8] = embed "../test/golden/loose-lead-late.txt"
-const late_apart: [u8] = embed "../test/golden/late-apart.json"
-const late_apart_report: [u8] = embed "../test/golden/late-apart.txt"
-const late_kept: [u8] = embed "../test/golden/late-kept.json"
-const late_kept_report: [u8] = embed "../test/golden/late-kept.txt"
-const late_check: [u8] = embed "../test/golden/late-check.json"
-const late_check_report: [u8] = embed "../test/golden/late-check.txt"
-const late_strained: [u8] = embed "../test/golden/late-strained.json"
-const late_strained_report: [u8] = embed "../test/golden/late-strained.txt"
-const late_cycle: [u8] = embed "../test/golden/late-cycle.json"
-const late_cycle_report: [u8] = embed "../test/golden/late-cycle.txt"
-const late_calculated: [u8] = embed "../test/golden/late-calculated.json"
-const late_calculated_report: [u8] = embed "../test/golden/late-calculated.txt"
 
 fn with_site(contents: [u8], scene: fn()) {
   scenarios.run(main, autostart: false, () => {
@@ -40,22 +14,21 @@ fn with_site(contents: [u8], scene: fn()) {
 }
 
 test "a healthy bridge is reported, with exit code 0" with scenarios {
-  with_site(footbridge, () => {
-    expect run_command("site.json") == CommandResult { stdout: footbridge_report.utf8_lossy() }
+  with_site(example("footbridge.json"), () => {
+    expect run_command("site.json") == CommandResult { stdout: golden("footbridge.txt") }
   })
 }
 
 test "a bridge with faults is reported in full, with exit code 1" with scenarios {
-  with_site(viaduct, () => {
-    expect run_command("site.json")
-      == CommandResult { exit_code: 1, stdout: viaduct_report.utf8_lossy() }
+  with_site(example("viaduct.json"), () => {
+    expect run_command("site.json") == CommandResult { exit_code: 1, stdout: golden("viaduct.txt") }
   })
 }
 
 test "the seed changes the noise" with scenarios {
-  with_site(footbridge, () => {
+  with_site(example("footbridge.json"), () => {
     result = run_command("site.json --seed 2")
-    expect result.exit_code == 0 and result.stdout != footbridge_report.utf8_lossy()
+    expect result.exit_code == 0 and result.stdout != golden("footbridge.txt")
   })
 }
 
@@ -74,7 +47,7 @@ test "a gauge that missed its baseline says so, and names can't garble the termi
 }
 
 test "a missing or mistaken file is refused, with exit code 2" with scenarios {
-  with_site(footbridge.replace(`"deck": -60`, `"dock": -60`), () => {
+  with_site(example("footbridge.json").replace(`"deck": -60`, `"dock": -60`), () => {
     expect run_command("site.json") == CommandResult {
       exit_code: 2,
       stderr: "vwire: round crowd names dock, which isn't a gauge\n",
@@ -87,7 +60,7 @@ test "a missing or mistaken file is refused, with exit code 2" with scenarios {
 }
 
 test "a number with too many decimals is refused, with exit code 2" with scenarios {
-  with_site(footbridge.replace("3.304", "0.39102"), () => {
+  with_site(example("footbridge.json").replace("3.304", "0.39102"), () => {
     expect run_command("site.json") == CommandResult {
       exit_code: 2,
       stderr: "vwire: \"gauges[0].gauge_factor\": must have at most 4 digits after the point\n",
@@ -96,7 +69,7 @@ test "a number with too many decimals is refused, with exit code 2" with scenari
 }
 
 test "lost output is exit code 3" with scenarios {
-  with_site(footbridge, () => {
+  with_site(example("footbridge.json"), () => {
     process = start_command("site.json")
     process.close_output()
     expect process.wait_for_exit(1m) == 3
@@ -113,11 +86,6 @@ fn deck_site(pitch_hz: Int, signal: Str, rounds: Str = unloaded) -> Text {
     """
 }
 
-// The deck's row in each round, with one space between its cells.
-fn deck_rows(result: CommandResult) -> List<Text> {
-  result.stdout.lines().filter_map(line => (try line.strip_prefix("deck")).words().list().join(" "))
-}
-
 // The 40 ms note is at the limit for uneven periods, and is past it in round 2.
 test "a fading note that reads low gives no baseline" with scenarios {
   (pitch_hz, signal, second_reason) = each(
@@ -132,7 +100,8 @@ test "a fading note that reads low gives no baseline" with scenarios {
   with_site(deck_site(pitch_hz, signal), () => {
     result = run_command("site.json")
     dead = "- 20.0 - - - full dead"
-    expect deck_rows(result) == ["{dead}: note too short", "{dead}: {second_reason}"]
+    expect rows_of("deck", result).map(row => row.joined())
+      == ["{dead}: note too short", "{dead}: {second_reason}"]
     expect result.exit_code == 1
   })
 }
@@ -142,11 +111,11 @@ test "a note that reads low under load is refused, and isn't the last good pitch
   rounds = `{"name": "empty"}, {"name": "loaded", "load": {"deck": 2600}}, {"name": "empty again"}`
   with_site(deck_site(500, `{"decay_ms": 70, "hum_mv": 0, "noise_mv": 0}`, rounds), () => {
     result = run_command("site.json")
-    rows = deck_rows(result)
-    expect rows[0] == "499.668 20.0 824.9 0.0 88% full ok"
-    expect rows[1] == "- 20.0 - - - narrow+full dead: inconsistent periods"
-    expect rows[2].ends_with("narrow ok")
-    expect rows[2].words().get(3)?.to_float() is some(change) and change.abs() <= 2.0
+    rows = rows_of("deck", result)
+    expect rows[0].joined() == "499.668 20.0 824.9 0.0 88% full ok"
+    expect rows[1].joined() == "- 20.0 - - - narrow+full dead: inconsistent periods"
+    expect rows[2].sweep == "narrow" and rows[2].status == "ok"
+    expect rows[2].change.to_float() is some(change) and change.abs() <= 2.0
     expect result.exit_code == 1
   })
 }
@@ -160,7 +129,7 @@ test "the worst error that's been seen is as README.md says" with scenarios {
      "rounds": [{unloaded}]}
     """
   with_site(text, () => {
-    expect deck_rows(run_command("site.json --seed 268"))
+    expect rows_of("deck", run_command("site.json --seed 268")).map(row => row.joined())
       == ["1193.696 20.0 4707.9 0.0 9% full ok", "1196.566 20.0 4730.6 +22.7 95% narrow ok"]
   })
 }
@@ -202,7 +171,7 @@ test "a note that turns uneven during its overtone check is rejected" with scena
   with_site(deck_site(905, `{"decay_ms": 120}`), () => {
     result = run_command("site.json")
     dead = "- 20.0 - - - full dead: inconsistent periods"
-    expect deck_rows(result) == [dead, dead]
+    expect rows_of("deck", result).map(row => row.joined()) == [dead, dead]
     expect result.exit_code == 1
   })
 }
@@ -219,9 +188,10 @@ test "a faint wire's second overtone doesn't pass a check" with scenarios {
     """
   with_site(text, () => {
     result = run_command("site.json --check --seed {each(185, 705, 3568)}")
-    rows = deck_rows(result)
-    expect rows[0].ends_with("full ok") and rows[1].starts_with("- 20.0 - - - narrow+full dead")
-    expect rows[2] == "- +45.0 - unchecked"
+    rows = rows_of("deck", result)
+    expect rows[0].sweep == "full" and rows[0].status == "ok"
+    expect rows[1].joined().starts_with("- 20.0 - - - narrow+full dead")
+    expect result.stdout.lines().has("deck           -          +45.0      -  unchecked")
     expect result.exit_code == 1
   })
 }
@@ -238,36 +208,37 @@ test "a third overtone isn't accepted because sweeps built it up" with scenarios
     """
   with_site(text, () => {
     result = run_command("site.json --seed {each(21, 39, 63, 72)}")
-    rows = deck_rows(result)
-    expect rows[0].ends_with("full ok") and rows[1].starts_with("- 20.0 - - - narrow+full dead")
+    rows = rows_of("deck", result)
+    expect rows[0].sweep == "full" and rows[0].status == "ok"
+    expect rows[1].joined().starts_with("- 20.0 - - - narrow+full dead")
     expect result.exit_code == 1
   })
 }
 
 test "a change that's high, low or reversed fails its check, with exit code 4" with scenarios {
-  with_site(verdicts, () => {
+  with_site(golden("verdicts.json"), () => {
     expect run_command("site.json --check")
-      == CommandResult { exit_code: 4, stdout: verdicts_report.utf8_lossy() }
+      == CommandResult { exit_code: 4, stdout: golden("verdicts.txt") }
   })
 }
 
 test "a bridge that strains as calculated and recovers passes, with exit code 0" with scenarios {
-  with_site(trucks, () => {
-    expect run_command("site.json --check") == CommandResult { stdout: trucks_report.utf8_lossy() }
+  with_site(example("load-test.json"), () => {
+    expect run_command("site.json --check") == CommandResult { stdout: golden("load-test.txt") }
   })
 }
 
 test "a missing change leaves its cycle unchecked, with exit code 1" with scenarios {
-  with_site(cycles, () => {
+  with_site(golden("cycles.json"), () => {
     expect run_command("site.json --check")
-      == CommandResult { exit_code: 1, stdout: cycles_report.utf8_lossy() }
+      == CommandResult { exit_code: 1, stdout: golden("cycles.txt") }
   })
 }
 
 test "the file's limits apply, and a failed check outranks a missing change" with scenarios {
-  with_site(strict, () => {
+  with_site(golden("limits.json"), () => {
     expect run_command("site.json --check")
-      == CommandResult { exit_code: 4, stdout: strict_report.utf8_lossy() }
+      == CommandResult { exit_code: 4, stdout: golden("limits.txt") }
   })
 }
 
@@ -278,15 +249,14 @@ fn readings_in(checked: Str) -> Text {
 
 test "without --check, the same readings are printed and nothing is judged" with scenarios {
   (file, checked, exit_code) = each(
-    (verdicts, verdicts_report, 0),
-    (trucks, trucks_report, 0),
-    (cycles, cycles_report, 1),
-    (strict, strict_report, 1),
+    (golden("verdicts.json"), golden("verdicts.txt"), 0),
+    (example("load-test.json"), golden("load-test.txt"), 0),
+    (golden("cycles.json"), golden("cycles.txt"), 1),
+    (golden("limits.json"), golden("limits.txt"), 1),
   )
 
   with_site(file, () => {
-    expect run_command("site.json")
-      == CommandResult { exit_code, stdout: readings_in(checked.utf8_lossy()) }
+    expect run_command("site.json") == CommandResult { exit_code, stdout: readings_in(checked) }
   })
 }
 
@@ -322,7 +292,7 @@ test "--check needs something to check" with scenarios {
 }
 
 test "lost output is exit code 3 even if a check fails" with scenarios {
-  with_site(verdicts, () => {
+  with_site(golden("verdicts.json"), () => {
     process = start_command("site.json --check")
     process.close_output()
     expect process.wait_for_exit(1m) == 3
@@ -330,11 +300,11 @@ test "lost output is exit code 3 even if a check fails" with scenarios {
 }
 
 test "a gauge that missed round 1 gets a baseline only with --late-baseline" with scenarios {
-  with_site(loose_lead, () => {
+  with_site(example("loose-lead.json"), () => {
     expect run_command("site.json --late-baseline")
-      == CommandResult { exit_code: 1, stdout: loose_lead_late_report.utf8_lossy() }
+      == CommandResult { exit_code: 1, stdout: golden("loose-lead-late.txt") }
     expect run_command("site.json")
-      == CommandResult { exit_code: 1, stdout: loose_lead_report.utf8_lossy() }
+      == CommandResult { exit_code: 1, stdout: golden("loose-lead.txt") }
   })
 }
 
@@ -360,34 +330,34 @@ test "a poor pluck in round 1 gets a late baseline" with scenarios {
 }
 
 test "each gauge gets its late baseline in its own round, and keeps it" with scenarios {
-  (file, printed) = each((late_apart, late_apart_report), (late_kept, late_kept_report))
-  with_site(file, () => {
+  name = each("late-apart", "late-kept")
+  with_site(golden("{name}.json"), () => {
     expect run_command("site.json --late-baseline")
-      == CommandResult { exit_code: 1, stdout: printed.utf8_lossy() }
+      == CommandResult { exit_code: 1, stdout: golden("{name}.txt") }
   })
 }
 
 test "a late gauge's recovery is judged from just after its baseline" with scenarios {
-  (file, printed) = each((late_strained, late_strained_report), (late_check, late_check_report))
-  with_site(file, () => {
+  name = each("late-strained", "late-check")
+  with_site(golden("{name}.json"), () => {
     expect run_command("site.json --late-baseline --check")
-      == CommandResult { exit_code: 4, stdout: printed.utf8_lossy() }
+      == CommandResult { exit_code: 4, stdout: golden("{name}.txt") }
   })
 }
 
 // The soffit is loaded before its baseline, the pier's is in the cycle's last round, and the web
 // misses a change after its own.
 test "a late gauge's recovery is unchecked unless its whole movement was seen" with scenarios {
-  with_site(late_cycle, () => {
+  with_site(golden("late-cycle.json"), () => {
     expect run_command("site.json --late-baseline --check")
-      == CommandResult { exit_code: 1, stdout: late_cycle_report.utf8_lossy() }
+      == CommandResult { exit_code: 1, stdout: golden("late-cycle.txt") }
   })
 }
 
 test "a late baseline isn't checked against its own round's calculation" with scenarios {
-  with_site(late_calculated, () => {
+  with_site(golden("late-calculated.json"), () => {
     expect run_command("site.json --late-baseline --check")
-      == CommandResult { exit_code: 1, stdout: late_calculated_report.utf8_lossy() }
+      == CommandResult { exit_code: 1, stdout: golden("late-calculated.txt") }
   })
 }
 
@@ -433,19 +403,18 @@ test "a late baseline waits until the load is off" with scenarios {
   truck = `{"name": "truck", "load": {"deck": 110}}`
   with_site(deck_site(905, `{}`, "{missed}, {truck}, {loaded}, {empty}, {truck}"), () => {
     result = run_command("site.json --late-baseline")
-    rows = deck_rows(result)
-    expect rows[..3] == deck_rows(run_command("site.json"))[..3]
-    expect rows[1].ends_with("no baseline") and rows[2].ends_with("no baseline")
-    expect rows[3].ends_with("late baseline") and rows[4].ends_with("ok")
-    expect rows[4].words().get(3)?.to_float() is some(change) and (change - 110.0).abs() <= 2.0
+    rows = rows_of("deck", result)
+    expect rows[..3] == rows_of("deck", run_command("site.json"))[..3]
+    expect rows[1].status == "no baseline" and rows[2].status == "no baseline"
+    expect rows[3].status == "late baseline" and rows[4].status == "ok"
+    expect rows[4].change.to_float() is some(change) and (change - 110.0).abs() <= 2.0
     expect result.exit_code == 1
   })
 }
 
 test "a load on one gauge doesn't hold up another's late baseline" with scenarios {
-  with_site(loose_lead.replace(`"celsius": 13`, `"load": {"deck": -60}`), () => {
-    lines = run_command("site.json --late-baseline").stdout.lines()
-    expect lines.filter(line => line.starts_with("soffit"))[1].ends_with("late baseline")
+  with_site(example("loose-lead.json").replace(`"celsius": 13`, `"load": {"deck": -60}`), () => {
+    expect rows_of("soffit", run_command("site.json --late-baseline"))[1].status == "late baseline"
   })
 }
 
@@ -491,18 +460,6 @@ fn planned_site(plan: Plan, limits: Limits?) -> Text {
     """
 }
 
-// A gauge's change in each round of a report, in tenths.
-fn printed_changes(stdout: Str, number: Int) -> List<Int?> {
-  rows = stdout.lines().filter(line => line.starts_with("g{number}"))
-  rows.map(row => row.words().list()[4].replace(".", "").to_int())
-}
-
-// The round in which a report says that a gauge took a late baseline.
-fn printed_late_round(stdout: Str, number: Int) -> Int? {
-  rows = stdout.lines().filter(line => line.starts_with("g{number}"))
-  rows.find_where(row => row.ends_with("late baseline"))
-}
-
 // The model follows README.md's words, and shares no code with the checks.
 data ModelRow { second: Int?, third: Int?, verdict: Text }
 
@@ -525,14 +482,14 @@ fn model_change(limits: Limits, change: Int?, calculated: Int) -> ModelRow {
   ModelRow { second: change, third: calculated, verdict }
 }
 
-fn model_recovery(limits: Limits, plan: Plan, stdout: Str, number: Int, at: Int) -> ModelRow {
-  changes = printed_changes(stdout, number)
+fn model_recovery(limits: Limits, plan: Plan, rows: [Row], number: Int, at: Int) -> ModelRow {
+  changes = rows.map(row => tenths_in(row.change))
   var end = at
   while is_recovery(plan, end) { end -= 1 }
   var before = end
   while before > 0 and not is_recovery(plan, before) { before -= 1 }
   unchecked = ModelRow { second: none, third: none, verdict: "unchecked" }
-  if printed_late_round(stdout, number) is some(late) and before < late <= end {
+  if rows.find_where(row => row.status == "late baseline") is some(late) and before < late <= end {
     was_loaded = plan[1..late].any(round => round.gauges[number].load != 0)
     if was_loaded or late == end { return unchecked }
     before = late
@@ -579,14 +536,14 @@ fn model_check(plan: Plan, limits: Limits, plain: CommandResult) -> CommandResul
     var rows: List<List<Text>> = [["gauge", "{second} µε", "{third} µε", "ratio", "verdict"]]
     for number, gauge in plan[at].gauges {
       if at == 0 { continue }
+      plain_rows = rows_of("g{number}", plain)
       row = if is_recovery(plan, at) {
-        model_recovery(limits, plan, plain.stdout, number, at)
+        model_recovery(limits, plan, plain_rows, number, at)
       } else {
-        changes = printed_changes(plain.stdout, number)
-        is_late = printed_late_round(plain.stdout, number) == at
+        is_late = plain_rows[at].status == "late baseline"
         model_change(
           limits,
-          if is_late { none } else { changes[at] },
+          if is_late { none } else { tenths_in(plain_rows[at].change) },
           gauge.calculated else continue,
         )
       }
@@ -632,26 +589,18 @@ fn with_late_gauges(plan: Plan) -> Plan {
   rounds
 }
 
-// The cells of a gauge's row in each round. The status is the rest of the words.
-fn printed_rows(stdout: Str, number: Int) -> List<List<Text>> {
-  rows = stdout.lines().filter(line => line.starts_with("g{number}"))
-  rows.map(row => row.words().map(word => "{word}"))
-}
-
 // What --late-baseline should make of a gauge's rows in a run without it, going by README.md.
-fn model_late_rows(plan: Plan, number: Int, plain: [List<Text>]) -> List<List<Text>> {
-  strains = plain.map(row => row[3].replace(".", "").to_int())
+fn model_late_rows(plan: Plan, number: Int, plain: [Row]) -> List<Row> {
+  strains = plain.map(row => tenths_in(row.strain))
   if strains[0] is not none { return copy plain }
   var baseline: Int? = none, rows = copy plain
   for at, edit row in rows {
     strain = strains[at] else continue
     if baseline is none and plan[at].gauges[number].load != 0 { continue }
-    status: List<Text> = if baseline is none { ["late", "baseline"] } else { ["ok"] }
-    zero = baseline else strain
-    baseline = zero
-    row[4] = model_strain(strain - zero)
-    row.truncate(7)
-    row.append(status)
+    row.status = if baseline is none { "late baseline" } else { "ok" }
+    unloaded_strain = baseline else strain
+    baseline = unloaded_strain
+    row.change = model_strain(strain - unloaded_strain)
   }
 
   rows
@@ -673,8 +622,8 @@ test "--late-baseline fills in a model's changes, and --check judges those" (
     expect late.exit_code == plain.exit_code
     expect headings_in(late.stdout) == headings_in(plain.stdout)
     for number in 0..2 {
-      expect printed_rows(late.stdout, number)
-        == model_late_rows(plan, number, printed_rows(plain.stdout, number))
+      expect rows_of("g{number}", late)
+        == model_late_rows(plan, number, rows_of("g{number}", plain))
     }
 
     expect run_command("site.json --late-baseline --check") == model_check(plan, limits, late)
