@@ -1,5 +1,5 @@
 // Runs the command with --check.
-import server/scenarios { CommandResult, run_command, start_command }
+import server/scenarios { CommandResult, run_command, start_command, write_file }
 import ../main { with_site }
 import ./samples { deck_site, example, golden, unloaded }
 
@@ -27,6 +27,20 @@ test "the file's limits apply, and a failed check outranks a missing change" wit
   with_site(golden("limits.json"), () => {
     expect run_command("site.json --check")
       == CommandResult { exit_code: 4, stdout: golden("limits.txt") }
+  })
+}
+
+// README.md warns of this. The gauge is never loaded, and each reading is within 0.1 Hz.
+test "a gauge with a high pitch and a large factor needs a wider margin" with scenarios {
+  (file, failed) = (golden("high-pitch.json"), golden("high-pitch.txt"))
+  passed =
+    failed.replace("not recovered", "recovered").replace("0 passed, 1 failed", "1 passed, 0 failed")
+  with_site(file, () => {
+    expect run_command("site.json --check --seed 9")
+      == CommandResult { exit_code: 4, stdout: failed }
+
+    write_file("wider.json", file.replace(`"gauges"`, `"limits": {"margin": 5}, "gauges"`))
+    expect run_command("wider.json --check --seed 9") == CommandResult { stdout: passed }
   })
 }
 

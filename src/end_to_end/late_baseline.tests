@@ -117,6 +117,13 @@ test "a late baseline waits until the load is off" with scenarios {
   })
 }
 
+test "a gauge whose late baseline waited out a load is judged in the next cycle" with scenarios {
+  with_site(golden("late-waiting.json"), () => {
+    expect run_command("site.json --late-baseline --check")
+      == CommandResult { exit_code: 1, stdout: golden("late-waiting.txt") }
+  })
+}
+
 test "a load on one gauge doesn't hold up another's late baseline" with scenarios {
   with_site(example("loose-lead.json").replace(`"celsius": 13`, `"load": {"deck": -60}`), () => {
     expect rows_of("soffit", run_command("site.json --late-baseline"))[1].status == "late baseline"
