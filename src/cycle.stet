@@ -1,5 +1,6 @@
-// Follows one gauge through the cycles of a load test. A cycle is an unbroken run of loaded rounds,
-// and load_test.stet says which rounds those are.
+// Follows one gauge through the cycles of a load test. A cycle is the unbroken run of rounds that a
+// recovery round judges, whether or not they have a load. load_test.stet says which rounds those
+// are.
 import ./strain { Microstrain }
 
 pub data Cycle {
@@ -10,7 +11,7 @@ pub data Cycle {
 // Every round so far. The latest cycle is the rounds `first..end`, and `peak_at` is its peak's.
 pub spec data History {
   changes: List<Microstrain?> = [],
-  are_loaded: List<Bool> = [],
+  are_in_cycle: List<Bool> = [],
   first: Int = 0,
   end: Int = 0,
   peak_at: Int = 0,
@@ -18,9 +19,9 @@ pub spec data History {
 
 spec fn History.marks_latest_cycle(self) -> Bool {
   0 <= @first <= @end <= @changes.size
-    and @are_loaded.size == @changes.size
-    and (@first == 0 or (@first < @end and not @are_loaded[@first - 1]))
-    and every at in @first..@changes.size { @are_loaded[at] == (at < @end) }
+    and @are_in_cycle.size == @changes.size
+    and (@first == 0 or (@first < @end and not @are_in_cycle[@first - 1]))
+    and every at in @first..@changes.size { @are_in_cycle[at] == (at < @end) }
 }
 
 // Whether there was a change just before the latest cycle, and in each of its rounds.
@@ -57,14 +58,14 @@ pub type Tracker {
   pub readonly latest: Cycle?,
   pub readonly has_baseline: Bool,
   last_change: Microstrain?,
-  was_loaded: Bool,
+  was_in_cycle: Bool,
   pub readonly history: ProofOnly<History> = proof_only(History {}),
 }
   claim @history.marks_latest_cycle()
   claim (@latest is not none) == @history.is_complete()
   claim if @latest is some(cycle) { @history.gives(cycle) }
   claim @has_baseline == any at in 0..@history.changes.size { @history.changes[at] is not none }
-  claim @was_loaded == (@history.are_loaded.last() else false)
+  claim @was_in_cycle == (@history.are_in_cycle.last() else false)
   claim if @history.changes.last() is some(change) {
     @last_change == change
   } else {
@@ -72,28 +73,28 @@ pub type Tracker {
   }
 
 pub fn Tracker.new() -> Tracker {
-  Tracker { latest: none, has_baseline: false, last_change: none, was_loaded: false }
+  Tracker { latest: none, has_baseline: false, last_change: none, was_in_cycle: false }
 }
 
-// The latest cycle, once a loaded round has given this change.
+// The latest cycle, once a round in it has given this change.
 fn Tracker.cycle_with(self, change: Microstrain?) -> Cycle? {
-  cycle = if @was_loaded { try @latest } else { Cycle { start: try @last_change, peak: 0 } }
+  cycle = if @was_in_cycle { try @latest } else { Cycle { start: try @last_change, peak: 0 } }
   movement = (try change) - cycle.start
   if movement.abs() > cycle.peak.abs() { Cycle { ..cycle, peak: movement } } else { cycle }
 }
 
-pub fn Tracker.add_round(edit self, change: Microstrain?, is_loaded: Bool) {
+pub fn Tracker.add_round(edit self, change: Microstrain?, is_in_cycle: Bool) {
   claim @history.changes == old @history.changes + [change]
-  claim @history.are_loaded == old @history.are_loaded + [is_loaded]
+  claim @history.are_in_cycle == old @history.are_in_cycle + [is_in_cycle]
 
-  latest = if is_loaded { @cycle_with(change) } else { @latest }
+  latest = if is_in_cycle { @cycle_with(change) } else { @latest }
   spec at = @history.changes.size
-  spec is_first = is_loaded and not @was_loaded
+  spec is_first = is_in_cycle and not @was_in_cycle
   spec history = History {
     changes: @history.changes + [change],
-    are_loaded: @history.are_loaded + [is_loaded],
+    are_in_cycle: @history.are_in_cycle + [is_in_cycle],
     first: if is_first { at } else { @history.first },
-    end: if is_loaded { at + 1 } else { @history.end },
+    end: if is_in_cycle { at + 1 } else { @history.end },
     peak_at: if is_first or latest != @latest { at } else { @history.peak_at },
   }
 
@@ -101,7 +102,7 @@ pub fn Tracker.add_round(edit self, change: Microstrain?, is_loaded: Bool) {
     latest,
     has_baseline: @has_baseline or change is not none,
     last_change: change,
-    was_loaded: is_loaded,
+    was_in_cycle: is_in_cycle,
     history: proof_only(history),
   }
 }

@@ -1,11 +1,12 @@
-type Step = on(Microstrain?) | off(Microstrain?)
+// A round that's inside a cycle or outside one, with the change that it gave.
+type Step = inside(Microstrain?) | outside(Microstrain?)
 
 fn latest_after(steps: [Step]) -> Cycle? {
   var tracker = Tracker.new()
   for step in steps {
     match step {
-      :on(change) => tracker.add_round(change, true)
-      :off(change) => tracker.add_round(change, false)
+      :inside(change) => tracker.add_round(change, is_in_cycle: true)
+      :outside(change) => tracker.add_round(change, is_in_cycle: false)
     }
   }
 
@@ -13,29 +14,38 @@ fn latest_after(steps: [Step]) -> Cycle? {
 }
 
 test "the peak is the movement of greatest size, and the earliest in a tie" {
-  expect latest_after([:off(0), :on(30), :on(-50), :on(40), :off(90)])?.peak == -50
-  expect latest_after([:off(0), :on(-50), :on(50), :off(0)])?.peak == -50
-  expect latest_after([:off(0), :on(50), :on(-50), :off(0)])?.peak == 50
+  expect latest_after([:outside(0), :inside(30), :inside(-50), :inside(40), :outside(90)])?.peak
+    == -50
+  expect latest_after([:outside(0), :inside(-50), :inside(50), :outside(0)])?.peak == -50
+  expect latest_after([:outside(0), :inside(50), :inside(-50), :outside(0)])?.peak == 50
 }
 
 test "a later cycle starts from the last recovery round, and forgets the earlier ones" {
   expect latest_after([
-    :off(0),
-    :on(each(500, none)),
-    :off(each(90, none)),
-    :off(80),
-    :on(100),
-    :on(50),
-    :off(81),
+    :outside(0),
+    :inside(each(500, none)),
+    :outside(each(90, none)),
+    :outside(80),
+    :inside(100),
+    :inside(50),
+    :outside(81),
   ]) == Cycle { start: 80, peak: -30 }
 }
 
 test "a cycle needs every change in it, and the one before it" {
-  expect latest_after([:off(0), :on(none), :on(50), :off(0)]) is none
-  expect latest_after([:off(0), :on(50), :on(none), :off(0)]) is none
-  expect latest_after([:off(0), :on(50), :off(0), :off(none), :on(50), :off(0)]) is none
+  expect latest_after([:outside(0), :inside(none), :inside(50), :outside(0)]) is none
+  expect latest_after([:outside(0), :inside(50), :inside(none), :outside(0)]) is none
+  expect latest_after([
+    :outside(0),
+    :inside(50),
+    :outside(0),
+    :outside(none),
+    :inside(50),
+    :outside(0),
+  ]) is none
 }
 
 test "a change that's missing from one recovery round doesn't spoil the next" {
-  expect latest_after([:off(0), :on(50), :off(none), :off(1)]) == Cycle { start: 0, peak: 50 }
+  expect latest_after([:outside(0), :inside(50), :outside(none), :outside(1)])
+    == Cycle { start: 0, peak: 50 }
 }

@@ -28,7 +28,7 @@ pub fn Tally.add(edit self, checks: [Check?]) {
 
 // Whether a round is part of a cycle, for a gauge with this history. Its late baseline isn't, if
 // nothing had loaded it, so its cycle then begins just after that.
-spec fn is_in_cycle(site: Site, number: Int, history: History, at: Int) -> Bool {
+spec fn belongs_to_cycle(site: Site, number: Int, history: History, at: Int) -> Bool {
   0 < at < site.rounds.size
     and 0 <= number < site.gauges.size
     and not site.rounds[at].recovery
@@ -39,9 +39,9 @@ pub type LoadTest { site: read Site, trackers: List<Tracker>, rounds_done: Int =
   // Each gauge has been followed through every round so far.
   claim @trackers.size == @site.gauges.size and 0 <= @rounds_done <= @site.rounds.size
   claim every number, tracker in @trackers {
-    tracker.history.are_loaded.size == @rounds_done
-      and every at, is_loaded in tracker.history.are_loaded {
-        is_loaded == is_in_cycle(@site, number, tracker.history, at)
+    tracker.history.are_in_cycle.size == @rounds_done
+      and every at, is_in_cycle in tracker.history.are_in_cycle {
+        is_in_cycle == belongs_to_cycle(@site, number, tracker.history, at)
       }
   }
 
