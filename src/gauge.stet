@@ -8,8 +8,8 @@ pub data Measurement {
   reading: Reading,
   celsius: Celsius?,
   strain: Microstrain?,
-  change: Microstrain?,    // since the baseline
-  is_late_baseline: Bool,  // whether this strain became the baseline, after the first round
+  change: Microstrain?,  // since the baseline
+  is_baseline: Bool,     // whether this strain became the baseline
 }
 
 // A gauge has no baseline until it gives a strain while it's unloaded, since any other would hide
@@ -43,12 +43,12 @@ pub spec fn Measurement.leads_to(
   self,
   baseline: Microstrain?,
   earlier: Microstrain?,
-  may_zero: Bool,
+  may_take_baseline: Bool,
 ) -> Bool {
-  if may_zero and earlier is none and @strain is not none {
-    @is_late_baseline and baseline == @strain
+  if may_take_baseline and earlier is none and @strain is not none {
+    @is_baseline and baseline == @strain
   } else {
-    not @is_late_baseline and baseline == earlier
+    not @is_baseline and baseline == earlier
   }
 }
 
@@ -64,26 +64,15 @@ spec fn is_measured_now(measurement: Measurement, calibration: Calibration) -> B
     }
 }
 
-// Takes a gauge's first measurement. The bridge has to be unloaded.
-pub fn Gauge.zero(take channel: Channel, calibration: Calibration) -> (Gauge, Measurement) {
-  claim result.0.baseline == result.1.strain and not result.1.is_late_baseline
-  claim result.0.channel.number == channel.number and result.0.channel.range == channel.range
-  claim result.0.calibration == calibration
-  claim is_measured_now(result.1, calibration) and result.1.is_from(result.1.strain)
-  claim if result.1.reading.outcome is :rejected(_) {
-    result.1.strain is none and result.1.change is none
-  }
-
-  var gauge = Gauge { channel, calibration, baseline: none }
-  first = gauge.measure(may_zero: false)
-  gauge.baseline = first.strain
-  (gauge, Measurement { ..first, change: gauge.change(first.strain) })
+pub fn Gauge.new(take channel: Channel, calibration: Calibration) -> Gauge {
+  Gauge { channel, calibration, baseline: none }
 }
 
-// With `may_zero`, a gauge that has no baseline takes this strain as one. It has to be unloaded.
-pub fn Gauge.measure(edit self, may_zero: Bool) -> Measurement {
+// With `may_take_baseline`, a gauge that has no baseline takes this strain as one. The caller
+// allows that only if the gauge is unloaded.
+pub fn Gauge.measure(edit self, may_take_baseline: Bool) -> Measurement {
   claim @follows(old self)
-  claim result.leads_to(@baseline, old @baseline, may_zero)
+  claim result.leads_to(@baseline, old @baseline, may_take_baseline)
   claim is_measured_now(result, @calibration) and result.is_from(@baseline)
 
   // It reads this gauge and no other.
@@ -94,16 +83,12 @@ pub fn Gauge.measure(edit self, may_zero: Bool) -> Measurement {
     last Board.select(number) returned _ and number == old @channel.number
   }
 
-  // There's a strain exactly when there's both a good note and a temperature to correct it with.
-  claim (result.strain is not none)
-    == (result.reading.outcome is :heard(_) and result.celsius is not none)
-
   reading = @channel.read()
   celsius = thermistor.celsius(Board.thermistor())
   strain = @corrected_strain(reading, celsius)
-  is_late_baseline = may_zero and @baseline is none and strain is not none
-  if is_late_baseline { @baseline = strain }
-  Measurement { reading, celsius, strain, change: @change(strain), is_late_baseline }
+  is_baseline = may_take_baseline and @baseline is none and strain is not none
+  if is_baseline { @baseline = strain }
+  Measurement { reading, celsius, strain, change: @change(strain), is_baseline }
 }
 
 fn Gauge.corrected_strain(self, reading: Reading, celsius: Celsius?) -> Microstrain? {

@@ -5,16 +5,13 @@ import ./sweep { Band }
 // With these factors, 1000 Hz at 20 degrees is 4000 microstrain.
 const calibration = Calibration { gauge_factor: 4, thermal_factor: 2 }
 
-// Measures a gauge in each of these states in turn. The first is its baseline.
-fn history(states: [Sensor], may_zero: Bool = false) -> List<Measurement> {
-  var rig = Rig.new(50.0, 1)
-  rig.connect([states[0]])
-  channel = Channel.new(0, Band { low: 450_000, high: 1_200_000 })
-  (zeroed, first) = with Board = edit rig { Gauge.zero(channel, calibration) }
-  var gauge = copy zeroed, measurements: List<Measurement> = [first]
-  for state in states[1..] {
+// Measures a gauge in each of these states in turn. It may always take its baseline in the first.
+fn history(states: [Sensor], allows_late_baseline: Bool = false) -> List<Measurement> {
+  var rig = Rig.new(50.0, 1), measurements = List<Measurement>()
+  var gauge = Gauge.new(Channel.new(0, Band { low: 450_000, high: 1_200_000 }), calibration)
+  for index, state in states {
     rig.connect([state])
-    measurements.push(with Board = edit rig { gauge.measure(may_zero) })
+    measurements.push(with Board = edit rig { gauge.measure(index == 0 or allows_late_baseline) })
   }
 
   measurements
@@ -53,12 +50,13 @@ test "a failed round gives no strain, and keeps the baseline" {
 test "a late baseline is the first strain, and outlasts a failed round" {
   fault = each(ringing(0.0), ringing(1000.0, none))
   states = [fault, fault, ringing(1000.0), ringing(1010.0), fault, ringing(900.0)]
-  rounds = history(states, may_zero: true)
+  rounds = history(states, allows_late_baseline: true)
   expect rounds.map(round => round.change) == [none, none, 0.0, 80.4, none, -760.0]
-  expect rounds.map(round => round.is_late_baseline) == [false, false, true, false, false, false]
+  expect rounds.map(round => round.is_baseline) == [false, false, true, false, false, false]
 }
 
 test "a gauge that has its first baseline takes no late one" {
   states = [ringing(1000.0), ringing(1010.0), ringing(0.0), ringing(900.0)]
-  expect history(states, may_zero: true) == history(states)
+  expect history(states, allows_late_baseline: true) == history(states)
+  expect history(states).map(round => round.is_baseline) == [true, false, false, false]
 }

@@ -39,15 +39,22 @@ test in_tenths {
   -40   => "-40.0"
 }
 
-fn status(measurement: Measurement) -> Text {
+fn status(measurement: Measurement, round_number: Int) -> Text {
+  // A complete measurement is a late baseline just if it became the baseline after round 1.
+  claim if measurement.reading.outcome is :heard(_)
+      and measurement.celsius is not none
+      and measurement.change is not none {
+    (result == "late baseline") == (measurement.is_baseline and round_number != 1)
+  }
+
   if measurement.reading.outcome is :rejected(reason) { return "dead: {describe(reason)}" }
   if measurement.celsius is none { return "no temperature" }
   if measurement.change is none { return "no baseline" }
-  if measurement.is_late_baseline { return "late baseline" }
+  if measurement.is_baseline and round_number != 1 { return "late baseline" }
   "ok"
 }
 
-fn row(name: Str, measurement: Measurement) -> List<Text> {
+fn row(name: Str, measurement: Measurement, round_number: Int) -> List<Text> {
   note = if measurement.reading.outcome is :heard(heard) { some(heard) } else { none }
   [
     name,
@@ -57,7 +64,7 @@ fn row(name: Str, measurement: Measurement) -> List<Text> {
     measurement.change.map(signed) else missing,
     note.map(heard => "{heard.quality}%") else missing,
     measurement.reading.sweeps.description,
-    status(measurement),
+    status(measurement, round_number),
   ]
 }
 
@@ -66,7 +73,10 @@ pub fn round_text(gauges: [Installation], round: RoundResult) -> Text {
   require gauges.size == round.measurements.size
 
   var rows: List<List<Text>> = [headings]
-  for index, gauge in gauges { rows.push(row(gauge.name, round.measurements[index])) }
+  for index, gauge in gauges {
+    rows.push(row(gauge.name, round.measurements[index], round.number))
+  }
+
   label = if round.number == 1 { "Round 1, baseline" } else { "\nRound {round.number}" }
   name = printf.replace_control_chars(round.name)
   "{label}: {name} ({round.ms} ms)\n{unicode.format_table(rows, alignments)}"

@@ -16,30 +16,21 @@ spec fn is_set_up_for(gauge: Gauge, installation: Installation) -> Bool {
     and gauge.calibration.thermal_factor == installation.thermal_factor
 }
 
-fn zero_all(installations: [Installation]) -> (List<Gauge>, List<Measurement>) {
-  // Each gauge gets its own channel, range and factors, and its own first strain as its baseline.
-  claim result.0.size == installations.size and result.1.size == installations.size
-  claim every number, gauge in result.0 {
+fn set_up(installations: [Installation]) -> List<Gauge> {
+  // Each gauge gets its own channel, range and factors, and has no baseline yet.
+  claim result.size == installations.size
+  claim every number, gauge in result {
     gauge.channel.number == number
       and is_set_up_for(gauge, installations[number])
-      and gauge.baseline == result.1[number].strain
+      and gauge.baseline is none
   }
 
-  // The measurements are the ones that were just taken, whole and in order.
-  claim Gauge.zero.calls.size == result.1.size
-  claim every number, call in Gauge.zero.calls {
-    call.result is some(zeroed) and zeroed.1 == result.1[number]
-  }
-
-  var gauges = List<Gauge>(), measurements = List<Measurement>()
+  var gauges = List<Gauge>()
   for number, installation in installations {
-    channel = Channel.new(number, installation.range())
-    (gauge, measurement) = Gauge.zero(channel, installation.calibration())
-    gauges.push(gauge)
-    measurements.push(measurement)
+    gauges.push(Gauge.new(Channel.new(number, installation.range()), installation.calibration()))
   }
 
-  (gauges, measurements)
+  gauges
 }
 
 spec fn all_follow(gauges: [Gauge], earlier: [Gauge]) -> Bool {
@@ -51,14 +42,15 @@ spec fn have_same_baselines(gauges: [Gauge], earlier: [Gauge]) -> Bool {
     and every number, gauge in gauges { gauge.baseline == earlier[number].baseline }
 }
 
-// `may_zero` says which gauges may take a baseline now, if they have none.
-fn measure_all(edit gauges: List<Gauge>, may_zero: [Bool]) -> List<Measurement> {
-  require may_zero.size == gauges.size
+// Measures one round. `may_take_baseline` and the result are in the order of the gauges.
+fn measure_all(edit gauges: List<Gauge>, may_take_baseline: [Bool]) -> List<Measurement> {
+  require may_take_baseline.size == gauges.size
   claim all_follow(gauges, old gauges) and result.size == gauges.size
 
-  // A gauge takes a late baseline only from its own strain, and just when it's allowed to.
+  // A gauge takes a baseline only from its own strain, and just when it's allowed to.
   claim every number, measurement in result {
-    measurement.leads_to(gauges[number].baseline, (old gauges)[number].baseline, may_zero[number])
+    earlier = (old gauges)[number].baseline
+    measurement.leads_to(gauges[number].baseline, earlier, may_take_baseline[number])
   }
 
   // The gauges are read in order, and each one's change is from its own baseline.
@@ -71,37 +63,44 @@ fn measure_all(edit gauges: List<Gauge>, may_zero: [Bool]) -> List<Measurement> 
   claim every number, call in Gauge.measure.calls { call.result == some(result[number]) }
 
   var measurements = List<Measurement>()
-  for number, edit gauge in gauges { measurements.push(gauge.measure(may_zero[number])) }
+  for number, edit gauge in gauges { measurements.push(gauge.measure(may_take_baseline[number])) }
   measurements
 }
 
-// Whether the gauges have the baselines that the latest round left them with.
+// Whether the gauges have the baselines that the latest round left them with, or those that they
+// were set up with.
 spec fn are_as_left(gauges: [Gauge]) -> Bool {
   if measure_all called {
     last measure_all(left, _) returned _ and have_same_baselines(gauges, left)
   } else {
-    last zero_all returned zeroed and have_same_baselines(gauges, zeroed.0)
+    last set_up returned initial and have_same_baselines(gauges, initial)
   }
+}
+
+// Whether the gauges have the baselines that every round so far left them with.
+spec fn have_first_baselines(gauges: [Gauge]) -> Bool {
+  every measure_all(left, _) returned _ { have_same_baselines(gauges, left) }
 }
 
 // Passes each round's result to `handle` as soon as it's known.
 pub fn run<E>(site: Site, seed: Int, allows_late_baseline: Bool, handle: fn(RoundResult) fails E) {
-  // The gauges are set up only in the first round, and those same gauges are measured in the rest.
-  claim before zero_all(installations) {
-    installations == site.gauges and Rig.connect.calls.size == 1
+  // The gauges are set up before the first round, and those same gauges are measured in each.
+  claim before set_up(installations) {
+    installations == site.gauges and Rig.connect never called
   } except [handle]
 
   claim before measure_all(gauges, _) {
-    last zero_all returned zeroed and all_follow(gauges, zeroed.0)
+    Rig.connect.calls.size == measure_all.calls.size + 1
+      and last set_up returned initial
+      and all_follow(gauges, initial)
   } except [handle]
 
   // Without the option, each gauge's baseline is always that of the first round.
   claim before measure_all(gauges, _) {
-    allows_late_baseline
-      or (last zero_all returned zeroed and have_same_baselines(gauges, zeroed.0))
+    allows_late_baseline or have_first_baselines(gauges)
   } except [handle]
 
-  // A late baseline lasts for the rest of the run too.
+  // Any baseline lasts for the rest of the run.
   claim before measure_all(gauges, _) {
     every measure_all(earlier, _) returned _ { all_follow(gauges, earlier) }
   } except [handle]
@@ -109,38 +108,33 @@ pub fn run<E>(site: Site, seed: Int, allows_late_baseline: Bool, handle: fn(Roun
   // No gauge gains a baseline between rounds.
   claim before measure_all(gauges, _) { are_as_left(gauges) } except [handle]
 
-  // The option lets in a late baseline for just the gauges that the simulated round doesn't load.
-  claim before measure_all(_, may_zero) {
+  // Every gauge may take its baseline in the first round. After that, the option lets in one for
+  // just the gauges that the simulated round doesn't load.
+  claim before measure_all(_, may_take_baseline) {
     last Site.sensors(_, round) returned _
-      and may_zero.size == site.gauges.size
+      and may_take_baseline.size == site.gauges.size
       and every number, gauge in site.gauges {
-        may_zero[number] == (allows_late_baseline and not round.loads(gauge.name))
+        may_take_baseline[number]
+          == (measure_all.calls.size == 0 or (allows_late_baseline and not round.loads(gauge.name)))
       }
   } except [handle]
 
-  var rig = Rig.new(F64(site.mains_hz), seed), gauges = List<Gauge>()
+  var rig = Rig.new(F64(site.mains_hz), seed), gauges = set_up(site.gauges)
   for index, round in site.rounds {
-    invariant index == 0 or (last zero_all returned zeroed and all_follow(gauges, zeroed.0))
-    invariant index == 0
-      or allows_late_baseline
-      or (last zero_all returned zeroed and have_same_baselines(gauges, zeroed.0))
-    invariant index == 0 or are_as_left(gauges)
-    invariant index > 0 or measure_all never called
+    invariant Rig.connect.calls.size == index and measure_all.calls.size == index
+    invariant last set_up returned initial and all_follow(gauges, initial)
+    invariant allows_late_baseline or have_first_baselines(gauges)
     invariant every measure_all(earlier, _) returned _ { all_follow(gauges, earlier) }
+    invariant are_as_left(gauges)
+
+    // `site.parse` has refused any load in the first round.
+    may_take_baseline = site.gauges.map(gauge => {
+      index == 0 or (allows_late_baseline and round.leaves_unloaded(gauge.name))
+    })
 
     rig.connect(site.sensors(round))
     start = rig.now
-    var measurements = List<Measurement>()
-    with Board = edit rig {
-      if index == 0 {
-        (gauges, measurements) = zero_all(site.gauges)
-      } else {
-        may_zero =
-          site.gauges.map(gauge => allows_late_baseline and round.leaves_unloaded(gauge.name))
-        measurements = measure_all(edit gauges, may_zero)
-      }
-    }
-
+    measurements = with Board = edit rig { measure_all(edit gauges, may_take_baseline) }
     ms = (rig.now - start) / ticks_per_ms
     handle(RoundResult { number: index + 1, name: round.name, measurements, ms })
   }
