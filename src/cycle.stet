@@ -29,13 +29,6 @@ pub spec fn History.is_complete(self) -> Bool {
   0 < @first <= @end <= @changes.size and every at in @first - 1..@end { @changes[at] is not none }
 }
 
-// Whether a gauge took its baseline in this round, which is the first that gave it a change.
-pub spec fn History.is_baseline(self, at: Int) -> Bool {
-  0 <= at < @changes.size
-    and @changes[at] is not none
-    and every earlier in 0..at { @changes[earlier] is none }
-}
-
 spec fn size_of(tenths: Int) -> Int { max(tenths, -tenths) }
 
 spec fn History.gives(self, cycle: Cycle) -> Bool {
@@ -56,7 +49,6 @@ spec fn History.gives(self, cycle: Cycle) -> Bool {
 pub type Tracker {
   // None before the first cycle, or if a change was missing in the latest one or just before it.
   pub readonly latest: Cycle?,
-  pub readonly has_baseline: Bool,
   last_change: Microstrain?,
   was_in_cycle: Bool,
   pub readonly history: ProofOnly<History> = proof_only(History {}),
@@ -64,7 +56,6 @@ pub type Tracker {
   claim @history.marks_latest_cycle()
   claim (@latest is not none) == @history.is_complete()
   claim if @latest is some(cycle) { @history.gives(cycle) }
-  claim @has_baseline == any at in 0..@history.changes.size { @history.changes[at] is not none }
   claim @was_in_cycle == (@history.are_in_cycle.last() else false)
   claim if @history.changes.last() is some(change) {
     @last_change == change
@@ -73,7 +64,7 @@ pub type Tracker {
   }
 
 pub fn Tracker.new() -> Tracker {
-  Tracker { latest: none, has_baseline: false, last_change: none, was_in_cycle: false }
+  Tracker { latest: none, last_change: none, was_in_cycle: false }
 }
 
 // The latest cycle, once a round in it has given this change.
@@ -100,7 +91,6 @@ pub fn Tracker.add_round(edit self, change: Microstrain?, is_in_cycle: Bool) {
 
   self = Tracker {
     latest,
-    has_baseline: @has_baseline or change is not none,
     last_change: change,
     was_in_cycle: is_in_cycle,
     history: proof_only(history),

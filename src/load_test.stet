@@ -1,7 +1,7 @@
 // Gives each round of a load test its verdicts, and counts them.
-import ./cycle { History, Tracker }
-import ./site { Site }
-import ./strain { Microstrain }
+import ./cycle { Tracker }
+import ./gauge { Measurement }
+import ./site { Round, Site }
 import ./verdict { Check }
 
 pub data Tally { passed: Int = 0, failed: Int = 0, unchecked: Int = 0 }
@@ -26,22 +26,34 @@ pub fn Tally.add(edit self, checks: [Check?]) {
   }
 }
 
-// Whether a round is part of a cycle, for a gauge with this history. Its late baseline isn't, if
-// nothing had loaded it, so its cycle then begins just after that.
-spec fn belongs_to_cycle(site: Site, number: Int, history: History, at: Int) -> Bool {
+// README.md's rule for which rounds are in a gauge's cycles.
+spec fn belongs_to_cycle(site: Site, at: Int, number: Int, is_baseline: Bool) -> Bool {
   0 < at < site.rounds.size
     and 0 <= number < site.gauges.size
     and not site.rounds[at].recovery
-    and not (history.is_baseline(at) and site.leaves_unloaded_before(at, site.gauges[number].name))
+    and not (is_baseline and site.leaves_unloaded_before(at, site.gauges[number].name))
 }
 
-pub type LoadTest { site: read Site, trackers: List<Tracker>, rounds_done: Int = 0 }
+// Round 1 and recovery rounds are in no cycle. Nor is the round of a gauge's baseline, if nothing
+// had loaded that gauge, so that its cycle then begins just after it.
+fn is_in_cycle(site: Site, at: Size, number: Size, is_baseline: Bool) -> Bool {
+  if at == 0 or site.rounds[at].recovery { return false }
+  not (is_baseline and site.leaves_unloaded_before(at, site.gauges[number].name))
+}
+
+pub type LoadTest {
+  site: read Site,
+  trackers: List<Tracker>,
+  rounds_done: Int = 0,
+  measured: ProofOnly<List<List<Measurement>>> = proof_only([]),  // by round, and then by gauge
+}
   // Each gauge has been followed through every round so far.
   claim @trackers.size == @site.gauges.size and 0 <= @rounds_done <= @site.rounds.size
+  claim @measured.size == @rounds_done and every round in @measured { round.size == @trackers.size }
   claim every number, tracker in @trackers {
     tracker.history.are_in_cycle.size == @rounds_done
-      and every at, is_in_cycle in tracker.history.are_in_cycle {
-        is_in_cycle == belongs_to_cycle(@site, number, tracker.history, at)
+      and every at, was_in_cycle in tracker.history.are_in_cycle {
+        was_in_cycle == belongs_to_cycle(@site, at, number, @measured[at][number].is_baseline)
       }
   }
 
@@ -49,22 +61,23 @@ pub fn LoadTest.new(site: Site) -> LoadTest {
   LoadTest { site, trackers: List.filled(site.gauges.size, Tracker.new()) }
 }
 
-// Judges the site's next round. The changes and the result are in the order of its gauges, and a
-// gauge that gets no verdict has none.
-pub fn LoadTest.check_round(edit self, changes: [Microstrain?]) -> List<Check?> uses nothing {
-  require changes.size == @site.gauges.size
+// Judges the site's next round. The measurements and the result are in the order of its gauges, and
+// a gauge that gets no verdict has none.
+pub fn LoadTest.check_round(edit self, measurements: [Measurement]) -> List<Check?> uses nothing {
+  require measurements.size == @site.gauges.size
   claim identical(@site, old @site) and @rounds_done == old @rounds_done + 1
+  claim @measured == old @measured + [measurements]
   claim every number, tracker in @trackers {
-    tracker.history.changes == (old @trackers)[number].history.changes + [changes[number]]
+    tracker.history.changes
+      == (old @trackers)[number].history.changes + [measurements[number].change]
   }
 
   // Each gauge is judged on its own changes and its own calculation, by the site's limits. Its
   // baseline counts as no change.
-  claim result.size == changes.size
+  claim result.size == measurements.size
   claim every number, check in result {
     judged = @site.rounds[old @rounds_done]
-    is_baseline = @trackers[number].history.is_baseline(old @rounds_done)
-    change = if is_baseline { none } else { changes[number] }
+    change = if measurements[number].is_baseline { none } else { measurements[number].change }
     if judged.recovery {
       check == @site.limits.check_recovery(change, @trackers[number].latest)
     } else if judged.calculated_for(@site.gauges[number].name) is some(calculated) {
@@ -77,41 +90,42 @@ pub fn LoadTest.check_round(edit self, changes: [Microstrain?]) -> List<Check?> 
   // No check passes unless every reading that it rests on gave a change.
   claim every number, check in result {
     if passes(check) {
-      changes[number] is not none
+      measurements[number].change is not none
         and (not @site.rounds[old @rounds_done].recovery or @trackers[number].history.is_complete())
     }
   }
 
   // No check of any kind compares a baseline with itself.
   claim every number, check in result {
-    if @trackers[number].history.is_baseline(old @rounds_done) and check is some(given) {
+    if measurements[number].is_baseline and check is some(given) {
       given.verdict == :unchecked and given.measured is none
     }
   }
 
   round = @site.rounds[@rounds_done]
-  are_baselines = List.filled_by(changes.size, number => {
-    not @trackers[number].has_baseline and changes[number] is not none
-  })
+  @advance_cycles(measurements)
+  List.filled_by(measurements.size, number => @check_gauge(round, number, measurements[number]))
+}
+
+// Takes every gauge through the site's next round.
+fn LoadTest.advance_cycles(edit self, measurements: [Measurement]) {
+  require measurements.size == @site.gauges.size, @rounds_done < @site.rounds.size
 
   for number, edit tracker in @trackers {
-    // Round 1 is in no cycle, and nor is a late baseline if nothing had loaded its gauge.
-    name = @site.gauges[number].name
-    is_start = @rounds_done == 0
-      or (are_baselines[number] and @site.leaves_unloaded_before(@rounds_done, name))
-    tracker.add_round(changes[number], not is_start and not round.recovery)
+    Measurement { change, is_baseline, .. } = measurements[number]
+    tracker.add_round(change, is_in_cycle(@site, @rounds_done, number, is_baseline))
   }
 
   @rounds_done += 1
+  @measured = proof_only(@measured + [measurements])
+}
 
-  limits = @site.limits
-  List.filled_by(changes.size, number => {
-    // A baseline's change is 0 whatever was read, so there's nothing in it to judge.
-    change = if are_baselines[number] { none } else { changes[number] }
-    if round.recovery {
-      return some(limits.check_recovery(change, @trackers[number].latest))
-    }
+fn LoadTest.check_gauge(self, round: Round, number: Size, measurement: Measurement) -> Check? {
+  // A baseline's change is 0 whatever was read, so there's nothing in it to judge.
+  change = if measurement.is_baseline { none } else { measurement.change }
+  if round.recovery {
+    return @site.limits.check_recovery(change, @trackers[number].latest)
+  }
 
-    some(limits.check_change(change, try round.calculated_for(@site.gauges[number].name)))
-  })
+  @site.limits.check_change(change, try round.calculated_for(@site.gauges[number].name))
 }

@@ -1,4 +1,7 @@
-import ./site { Installation, Round }
+import ./note { Note }
+import ./reader { Reading }
+import ./site { Installation }
+import ./strain { Microstrain }
 
 // A round of one gauge. A loaded one has a load of 100, even if it's a recovery round.
 data Step { is_recovery: Bool, is_loaded: Bool, is_read: Bool }
@@ -14,6 +17,17 @@ fn numbered_steps(code: Int) -> List<Step>? {
   steps
 }
 
+// The checks look at only these two fields.
+fn measurement_of(change: Microstrain?, is_baseline: Bool) -> Measurement {
+  Measurement {
+    reading: Reading { sweeps: :full, outcome: :heard(Note { pitch: 900_000, quality: 100 }) },
+    celsius: none,
+    strain: none,
+    change,
+    is_baseline,
+  }
+}
+
 // The gauge reads true, and takes its baseline in this round.
 fn last_check(steps: [Step], baseline_at: Int) -> Check? {
   rounds = steps.map(step => {
@@ -25,7 +39,9 @@ fn last_check(steps: [Step], baseline_at: Int) -> Check? {
   var checker = LoadTest.new(bridge), check: Check? = none
   for at, step in steps {
     change: Microstrain = if step.is_loaded { 100 } else { 0 }
-    check = checker.check_round([if step.is_read and at >= baseline_at { change } else { none }])[0]
+    has_change = step.is_read and at >= baseline_at
+    measurement = measurement_of(if has_change { change } else { none }, at == baseline_at)
+    check = checker.check_round([measurement])[0]
   }
 
   check

@@ -35,11 +35,10 @@ claim never uses Board except [Channel.read, Board.thermistor]
 fn print_survey(bridge: Site, options: Options) -> u8 {
   var is_complete = true, checker = LoadTest.new(bridge), tally = Tally {}
   survey.run(bridge, options.seed, options.late_baseline, round => {
-    changes = round.measurements.map(measurement => measurement.change)
-    if changes.has(none) { is_complete = false }
+    if round.measurements.any(measurement => measurement.change is none) { is_complete = false }
     io.write_stdout(report.round_text(bridge.gauges, round))
     if options.check {
-      checks = checker.check_round(changes)
+      checks = checker.check_round(round.measurements)
       tally.add(checks)
       is_recovery = bridge.rounds[round.number - 1].recovery
       io.write_stdout(report.checks_text(bridge.gauges, checks, is_recovery))
