@@ -20,7 +20,7 @@ fn numbered_steps(code: Int) -> List<Step>? {
 // The checks look at only these two fields.
 fn measurement_of(change: Microstrain?, is_baseline: Bool) -> Measurement {
   Measurement {
-    reading: Reading { sweeps: :full, outcome: :heard(Note { pitch: 900_000, quality: 100 }) },
+    reading: Reading { sweeps: :full_only, outcome: :heard(Note { pitch: 900_000, quality: 100 }) },
     celsius: none,
     strain: none,
     change,

@@ -49,12 +49,12 @@ const min_pulses = 4
 // A pulse may be this far from where a steady note would put it, as a percentage of a period.
 const max_wander_percent = 5
 
-// A pattern that repeats every two or three periods may change them by one part in `parts`. The
-// limit goes by the sweep, since some leave a fainter pattern in an overtone than others do.
+// How faint a pattern is taken for an overtone's. One that repeats every two or three periods may
+// change them by one part in `parts`.
 pub table Scrutiny | parts: Int {
-  full             | 100  // the first sweep of a wire at rest
-  narrow           | 300  // It wakes a fundamental less, and noise can hide much of that.
-  after_narrow     | 200  // Each further sweep can add to the overtone, and cancel the fundamental.
+  usual            | 100
+  close            | 200
+  closest          | 300
 }
 
 // A note's pitch may fall by this much from the start of a gate to its end. Fading that makes a
@@ -194,14 +194,16 @@ pub spec fn Note.is_heard_in(self, pulses: [Pulse]) -> Bool {
 }
 
 // Whether the time from each edge to the next of its kind is at most 1% over `shortest`, or 0.5%
-// in a reading that began with a narrow sweep.
+// under closer scrutiny. This limits the spread from the shortest period to the longest, while
+// `Scrutiny.parts` limits a pattern's distance from the average period, which is at most two thirds
+// of that spread. So a spread of 1 in 200 is within even the closest limit, of 1 in 300.
 spec fn is_regular(
   pulses: [Pulse],
   edge: fn(Pulse) -> Int,
   shortest: Int,
   scrutiny: Scrutiny,
 ) -> Bool {
-  longest = shortest + if scrutiny == :full { shortest / 100 } else { shortest / 200 }
+  longest = shortest + if scrutiny == :usual { shortest / 100 } else { shortest / 200 }
   every index in 0..pulses.size - 1 {
     shortest <= edge(pulses[index + 1]) - edge(pulses[index]) <= longest
   }
@@ -220,7 +222,7 @@ spec fn is_full_note(pulses: [Pulse], band: Band) -> Bool {
 
 // Measures one gate's pulses, or fails with a Rejection. Uneven pulses are never dropped or
 // repaired, since a guess could miscount the periods.
-pub fn measure(pulses: [Pulse], band: Band, scrutiny: Scrutiny = :full) -> Note {
+pub fn measure(pulses: [Pulse], band: Band, scrutiny: Scrutiny) -> Note {
   claim if succeeds { band.has(result.pitch) and result.is_heard_in(pulses) }
 
   // No period is so long or so short that it could hide a missed pulse or a spurious one.
@@ -267,11 +269,11 @@ pub fn measure(pulses: [Pulse], band: Band, scrutiny: Scrutiny = :full) -> Note 
   if is_mains(pitch) { fail Rejection.hum }
   if pitch < band.low { fail Rejection.too_low }
   prove half_ticks <= 20_001 * periods  // The average period is at most that of 400 Hz.
-  if is_overtone(pulses, :full) { fail Rejection.overtone }
-  if pitch > band.high { fail Rejection.too_high }
 
   // Only a note in the band gets closer scrutiny, since the reader waits for an overtone to fade.
-  if is_overtone(pulses, scrutiny) { fail Rejection.overtone }
+  is_too_high = pitch > band.high
+  if is_overtone(pulses, if is_too_high { :usual } else { scrutiny }) { fail Rejection.overtone }
+  if is_too_high { fail Rejection.too_high }
   if is_sagging(pulses) { fail Rejection.sagging(pitch) }
 
   Note { pitch, quality: (allowed - worst * 100) * 100 / allowed }

@@ -17,7 +17,7 @@ fn Pulse.moved(self, rise_by: Int, fall_by: Int) -> Pulse {
 type Period = Int where 667 <= it <= 10_000
 
 test "even pulses give their exact pitch" (period: Period, offset: u16) {
-  note = measure(even_pulses(period, offset % period), any_pitch)
+  note = measure(even_pulses(period, offset % period), any_pitch, :usual)
   expect note.quality == 100
   expect note.pitch == (4.0e9 / F64(period)).round().to_int()
 }
@@ -25,7 +25,7 @@ test "even pulses give their exact pitch" (period: Period, offset: u16) {
 test "a missing pulse is never counted as a long period" (period: Period, position: u16) {
   var pulses = even_pulses(period)
   pulses.remove(1 + position % (pulses.size - 2))
-  expect measure(pulses, any_pitch) fails :unsteady
+  expect measure(pulses, any_pitch, :usual) fails :unsteady
 }
 
 test "a spurious pulse is never counted as a period" (period: Period, position: u16) {
@@ -33,7 +33,7 @@ test "a spurious pulse is never counted as a period" (period: Period, position: 
   index = position % (pulses.size - 1)
   spike = pulses[index].fall + period / 4
   pulses.insert(index + 1, Pulse { rise: spike, fall: spike + 10 })
-  expect measure(pulses, any_pitch) fails :unsteady
+  expect measure(pulses, any_pitch, :usual) fails :unsteady
 }
 
 fn with_late_pulse(ticks: Int) -> List<Pulse> {
@@ -43,22 +43,22 @@ fn with_late_pulse(ticks: Int) -> List<Pulse> {
 }
 
 test "quality falls to nothing as a pulse wanders by 5% of a period" {
-  expect measure(with_late_pulse(125), any_pitch) == Note { pitch: 800_000, quality: 50 }
-  expect measure(with_late_pulse(250), any_pitch) == Note { pitch: 800_000, quality: 0 }
-  expect measure(with_late_pulse(251), any_pitch) fails :unsteady
-  expect measure(with_late_pulse(-251), any_pitch) fails :unsteady
+  expect measure(with_late_pulse(125), any_pitch, :usual) == Note { pitch: 800_000, quality: 50 }
+  expect measure(with_late_pulse(250), any_pitch, :usual) == Note { pitch: 800_000, quality: 0 }
+  expect measure(with_late_pulse(251), any_pitch, :usual) fails :unsteady
+  expect measure(with_late_pulse(-251), any_pitch, :usual) fails :unsteady
 }
 
 test "a note that slides is inconsistent, though each period is close to the last" {
   var pulses = even_pulses(5000)
   for index, edit pulse in pulses { pulse = pulse.moved(-index * index, -index * index) }
-  expect measure(pulses, any_pitch) fails :unsteady
+  expect measure(pulses, any_pitch, :usual) fails :unsteady
 }
 
 test "an offset that widens the pulses doesn't change the pitch" {
   var pulses = even_pulses(5000)
   for index, edit pulse in pulses { pulse = pulse.moved(-5 * index, 5 * index) }
-  expect measure(pulses, any_pitch) == Note { pitch: 800_000, quality: 100 }
+  expect measure(pulses, any_pitch, :usual) == Note { pitch: 800_000, quality: 100 }
 }
 
 test "a pattern in either edge shows an overtone" {
@@ -66,7 +66,7 @@ test "a pattern in either edge shows an overtone" {
   (rise_by, fall_by) = each((100, 0), (0, 100), (-100, 100))
   var pulses = even_pulses(5000)
   for index in 0..pulses.size by length { pulses[index] = pulses[index].moved(rise_by, fall_by) }
-  expect measure(pulses, any_pitch) fails :overtone
+  expect measure(pulses, any_pitch, :usual) fails :overtone
 }
 
 // 800 Hz, with one edge in every `length` moved so that a period changes by these ticks in 5000.
@@ -78,8 +78,7 @@ fn with_pattern(length: Int, ticks: Int) -> List<Pulse> {
 }
 
 test "a pattern may change the periods by 1%, or by a third or a half of that" {
-  (scrutiny, allowed) =
-    each((Scrutiny.full, 50), (Scrutiny.narrow, 16), (Scrutiny.after_narrow, 25))
+  (scrutiny, allowed) = each((Scrutiny.usual, 50), (Scrutiny.closest, 16), (Scrutiny.close, 25))
   length = each(2, 3)
   expect measure(with_pattern(length, allowed), any_pitch, scrutiny) succeeds
   expect measure(with_pattern(length, allowed + 1), any_pitch, scrutiny) fails :overtone
@@ -91,26 +90,26 @@ test "a note above the band isn't taken for an overtone because of closer scruti
 }
 
 test "50 and 60 Hz are hum" {
-  expect measure(even_pulses(each(80_000, 66_667), each(0, 60_000)), any_pitch) fails :hum
+  expect measure(even_pulses(each(80_000, 66_667), each(0, 60_000)), any_pitch, :usual) fails :hum
 }
 
 test "a pitch has to be in the band" {
   pulses = even_pulses(5000)
-  expect measure(pulses, Band { low: 800_000, high: 800_000 }).pitch == 800_000
-  expect measure(pulses, Band { low: 800_001, high: 900_000 }) fails :too_low
-  expect measure(pulses, Band { low: 700_000, high: 799_999 }) fails :too_high
+  expect measure(pulses, Band { low: 800_000, high: 800_000 }, :usual).pitch == 800_000
+  expect measure(pulses, Band { low: 800_001, high: 900_000 }, :usual) fails :too_low
+  expect measure(pulses, Band { low: 700_000, high: 799_999 }, :usual) fails :too_high
 }
 
 test "a note has to last for the whole gate" {
   pulses = even_pulses(5000)
-  expect measure(pulses[..each(0..4)], any_pitch) fails :silent
-  expect measure(pulses[..70], any_pitch) fails :faded
-  expect measure(pulses[10..], any_pitch) fails :faded
+  expect measure(pulses[..each(0..4)], any_pitch, :usual) fails :silent
+  expect measure(pulses[..70], any_pitch, :usual) fails :faded
+  expect measure(pulses[10..], any_pitch, :usual) fails :faded
 }
 
 test "pulses that are out of order or all at once are inconsistent" {
-  expect measure(even_pulses(5000).reversed(), any_pitch) fails :unsteady
-  expect measure(List.filled(50, Pulse { rise: 7, fall: 7 }), any_pitch) fails :unsteady
+  expect measure(even_pulses(5000).reversed(), any_pitch, :usual) fails :unsteady
+  expect measure(List.filled(50, Pulse { rise: 7, fall: 7 }), any_pitch, :usual) fails :unsteady
 }
 
 // A gate of pulses whose pitch falls steadily by this much.
@@ -126,16 +125,16 @@ fn sagging_pulses(period: Int, fall_hz: F64) -> List<Pulse> {
 }
 
 test "a note may sag by 0.6 Hz, at any pitch" (period: Period) {
-  expect measure(sagging_pulses(period, each(-2.0, 0.5)), any_pitch).quality > 0
-  expect measure(sagging_pulses(period, each(0.75, 2.0)), any_pitch) fails :sagging(_)
+  expect measure(sagging_pulses(period, each(-2.0, 0.5)), any_pitch, :usual).quality > 0
+  expect measure(sagging_pulses(period, each(0.75, 2.0)), any_pitch, :usual) fails :sagging(_)
 }
 
 test "any other reason comes before sagging" {
   var pulses = sagging_pulses(5000, 2.0)
-  expect measure(pulses, Band { low: 810_000, high: 900_000 }) fails :too_low
-  expect measure(pulses, Band { low: 700_000, high: 790_000 }) fails :too_high
-  expect measure(sagging_pulses(5000, 5.0), any_pitch) fails :unsteady
+  expect measure(pulses, Band { low: 810_000, high: 900_000 }, :usual) fails :too_low
+  expect measure(pulses, Band { low: 700_000, high: 790_000 }, :usual) fails :too_high
+  expect measure(sagging_pulses(5000, 5.0), any_pitch, :usual) fails :unsteady
 
   for index in 1..pulses.size by 2 { pulses[index] = pulses[index].moved(-100, 100) }
-  expect measure(pulses, any_pitch) fails :overtone
+  expect measure(pulses, any_pitch, :usual) fails :overtone
 }

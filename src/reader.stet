@@ -182,15 +182,16 @@ fn search(range: Band, scrutiny: Scrutiny) -> Outcome {
 // A narrow sweep may have left the wire ringing, and a pluck in the opposite phase then stops it or
 // leaves it faint. It can't be stopped twice in a row, but it can be weakened again and again, so
 // that hum and overtones make it uneven. Nothing else gets a third search, since each one can make
-// a slack wire's overtone louder, and so hide its fundamental.
+// a slack wire's overtone louder, and so hide its fundamental. That's also why they all get close
+// scrutiny.
 fn search_while_ringing(range: Band) -> Outcome {
   // `Channel.read` claims these of the whole reading.
   claim are_finds_checked() and capture_gate called
   claim has_heard_two_notes() or keeps_last_gate(result)
 
-  var best = search(range, :after_narrow)
+  var best = search(range, :close)
   if best is :heard(heard) and heard.quality >= clear_quality { return best }
-  best = best.or_better(search(range, :after_narrow))
+  best = best.or_better(search(range, :close))
   for done in 2..max_searches {
     // What `Channel.read` claims of its outcome is true of the best one so far.
     invariant search.calls.size == done and any search returned found { found == best }
@@ -204,7 +205,7 @@ fn search_while_ringing(range: Band) -> Outcome {
     invariant has_heard_two_notes() or keeps_last_gate(best)
 
     if best is not :rejected(:unsteady) { break }
-    best = best.or_better(search(range, :after_narrow))
+    best = best.or_better(search(range, :close))
   }
 
   best
@@ -221,9 +222,10 @@ pub fn Channel.new(number: Size, range: Band) -> Channel {
   Channel { number, range, last_pitch: none }
 }
 
+// Which kinds of sweep one reading took.
 pub table Sweeps   | description: Str {
-  narrow           | "narrow"
-  full             | "full"
+  narrow_only      | "narrow"
+  full_only        | "full"
   narrow_then_full | "narrow+full"
 }
 
@@ -231,9 +233,12 @@ pub table Sweeps   | description: Str {
 pub data Reading { sweeps: Sweeps, outcome: Outcome }
 
 fn find_note(range: Band, last_pitch: Pitch?) -> Reading {
-  pitch = last_pitch else return Reading { sweeps: :full, outcome: search(range, :full) }
-  outcome = try_sweep(sweep.narrow(range, pitch), :narrow)
-  if outcome is :heard(_) { return Reading { sweeps: :narrow, outcome } }
+  pitch = last_pitch else return Reading { sweeps: :full_only, outcome: search(range, :usual) }
+
+  // A narrow sweep wakes a slack wire's fundamental less, and noise can hide much of that. So it
+  // gets the closest scrutiny.
+  outcome = try_sweep(sweep.narrow(range, pitch), :closest)
+  if outcome is :heard(_) { return Reading { sweeps: :narrow_only, outcome } }
   Reading { sweeps: :narrow_then_full, outcome: search_while_ringing(range) }
 }
 
@@ -291,15 +296,15 @@ pub fn Channel.read(edit self) -> Reading {
 
   // The pitch that's reported after a full sweep is within 1% of one of those, and is never a note
   // that turned up only during a check.
-  claim if result.sweeps != :narrow and result.outcome is :heard(heard) {
+  claim if result.sweeps != :narrow_only and result.outcome is :heard(heard) {
     was_found_by_full_sweep(heard)
   }
 
   // Every gate gets closer scrutiny if the reading began with a narrow sweep, and otherwise none.
-  claim before note.measure(_, _, scrutiny) { (scrutiny == :full) == (old @last_pitch is none) }
+  claim before note.measure(_, _, scrutiny) { (scrutiny == :usual) == (old @last_pitch is none) }
 
   // A check's verdict stands, unless another search does better.
-  claim result.sweeps == :narrow or any search returned found { found == result.outcome }
+  claim result.sweeps == :narrow_only or any search returned found { found == result.outcome }
 
   // A sweep of a ringing wire may be partly canceled. So after a narrow sweep, it takes more than
   // one search to call a gauge dead or to settle for a poor note, and the best note is kept.
@@ -327,8 +332,8 @@ pub fn Channel.read(edit self) -> Reading {
   }
 
   // The reading says which sweeps were really played.
-  claim (result.sweeps == :full) == (old @last_pitch is none)
-  claim (result.sweeps == :narrow) == every try_sweep(plan) returned _ { plan.kind == :narrow }
+  claim (result.sweeps == :full_only) == (old @last_pitch is none)
+  claim (result.sweeps == :narrow_only) == every try_sweep(plan) returned _ { plan.kind == :narrow }
 
   // The next narrow sweep goes around the last good pitch.
   claim @last_pitch

@@ -43,7 +43,7 @@ test "edges that are still queued when the gate closes are counted" {
 }
 
 test "the coil's drive isn't mistaken for a wire" {
-  expect read_once(0.0, clean) == Reading { sweeps: :full, outcome: :rejected(:silent) }
+  expect read_once(0.0, clean) == Reading { sweeps: :full_only, outcome: :rejected(:silent) }
 }
 
 test "not one edge of the coil's drive is left when a gate opens" {
@@ -136,12 +136,12 @@ test "an overtone that outlasts the reader is named" {
 test "later sweeps follow the pitch, and take under half the time" {
   var bench = Bench()
   start = bench.rig.now
-  expect bench.read(800.0).sweeps == :full
+  expect bench.read(800.0).sweeps == :full_only
   full_ticks = bench.rig.now - start
   for hz in [820.0, 840.0, 860.0] {
     before = bench.rig.now
     reading = bench.read(hz)
-    expect reading.sweeps == :narrow and reading.is_near(hz, 0.1)
+    expect reading.sweeps == :narrow_only and reading.is_near(hz, 0.1)
     expect bench.rig.now - before < full_ticks / 2
   }
 }
@@ -151,14 +151,14 @@ test "a full sweep finds a pitch that a narrow one missed" {
   _ = bench.read(800.0)
   reading = bench.read(1100.0)
   expect reading.sweeps == :narrow_then_full and reading.is_near(1100.0, 0.1)
-  expect bench.read(1100.0).sweeps == :narrow
+  expect bench.read(1100.0).sweeps == :narrow_only
 }
 
 test "a dead gauge has had both sweeps, and can come back" {
   var bench = Bench()
   _ = bench.read(800.0)
   expect bench.read(0.0) == Reading { sweeps: :narrow_then_full, outcome: :rejected(:hum) }
-  expect bench.read(800.0).sweeps == :narrow
+  expect bench.read(800.0).sweeps == :narrow_only
 }
 
 // In the next two tests, the narrow sweep leaves the wire ringing. Whether the next pluck cancels
