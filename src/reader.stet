@@ -22,15 +22,24 @@ pub type Outcome = heard(Note) | rejected(Rejection)
 
 fn Outcome.is_quiet(self) -> Bool { self is :rejected(:silent | :faded | :hum) }
 
-// The better of this outcome and a later one. A note beats a rejection, and any reason says more
-// than quiet does. Sagging says less than the other reasons. Uneven periods say more than an
+// Whether a later reason says more about the wire than an earlier one. Quiet says least, and then
+// sagging. Of the rest, the later one stands, except that uneven periods say more than an
 // overtone's pattern, since hum can give one to a weak note that another pluck would mend.
+table says_more(later: Rejection, earlier: Rejection) -> Bool {
+  :silent or :faded or :hum | _                         => false
+  _                         | :silent or :faded or :hum => true
+  :sagging(_)               | _                         => false
+  :overtone                 | :unsteady                 => false
+  _                         | _                         => true
+}
+
+// The better of this outcome and a later one.
 fn Outcome.or_better(self, later: Outcome) -> Outcome {
-  is_better = match self {
-    :heard(kept) => later is :heard(heard) and heard.quality > kept.quality
-    :rejected(:unsteady) if later == :rejected(:overtone) => false
-    :rejected(_) if later is :rejected(:sagging(_)) => @is_quiet()
-    :rejected(_) => not later.is_quiet()
+  is_better = match (self, later) {
+    (:heard(kept), :heard(heard)) => heard.quality > kept.quality
+    (:heard(_), :rejected(_)) => false
+    (:rejected(_), :heard(_)) => true
+    (:rejected(kept), :rejected(reason)) => says_more(reason, kept)
   }
 
   if is_better { later } else { self }

@@ -529,3 +529,20 @@ test "sagging says more than silence does, and less than uneven periods" {
   expect read_recording([silence, uneven, silence, sagging], 800_000) == :rejected(:unsteady)
   expect read_recording([silence, uneven, silence, sagging, steady], 800_000) == steady_note
 }
+
+test "of two failed searches, the reason that says more stands" {
+  quiet: List<Rejection> = [:silent, :faded, :hum]
+  faults: List<Rejection> = [:unsteady, :overtone, :too_low, :too_high, :overrun]
+  reasons = quiet + faults + [:sagging(800_000), :sagging(900_000)]
+  (earlier, later) = (each(reasons), each(reasons))
+  is_replaced = if faults.has(later) {
+    not (earlier == :unsteady and later == :overtone)
+  } else {
+    quiet.has(earlier) and not quiet.has(later)
+  }
+
+  failed = Outcome.rejected(earlier)
+  expect failed.or_better(:rejected(later)) == :rejected(if is_replaced { later } else { earlier })
+  expect failed.or_better(steady_note) == steady_note
+    and steady_note.or_better(failed) == steady_note
+}
