@@ -191,75 +191,100 @@ test "an overtone isn't accepted because its neighbors hid each other" {
   expect reading.outcome is :rejected(_) or reading.is_near(806.9842, 1.0)
 }
 
-// A wire that's read at one pitch, and then goes slack.
-data Slackening {
-  seed: Int,
-  mains_hz: F64,
-  range: (Int, Int),
-  pitches: (F64, F64),
-  levels: [F64; 6],
+// A wire that's read at one pitch, and then at another that a narrow sweep doesn't accept.
+data Jump { seed: Int, mains_hz: F64 = 50.0, range: (Int, Int), pitches: (F64, F64), voice: Voice }
+
+fn Jump.readings(self) -> (Reading, Reading) {
+  var bench = Bench(Band { low: @range.0 * 1000, high: @range.1 * 1000 }, @mains_hz, @seed)
+  first = bench.read(@pitches.0, @voice)
+  (first, bench.read(@pitches.1, @voice))
 }
 
-// A long random search found these. In each, the sweeps before the check leave the fundamental in
-// the phase that cancels a pluck no stronger than theirs.
-const slackenings: List<Slackening> = [
-  Slackening {
+fn Jump.is_read(self) -> Bool { @readings().1.is_near(@pitches.1, 1.0) }
+
+// A long random search found these wires that go slack. In each, the sweeps before the check leave
+// the fundamental in the phase that cancels a pluck no stronger than theirs.
+const slackenings: List<Jump> = [
+  Jump {
     seed: 42_125,
     mains_hz: 60.0,
     range: (2386, 2406),
     pitches: (2387.3989, 799.8991),
-    levels: [309.1521, 7118.869, 0.6416, 4.0, 3.8945, 0.9677],
+    voice: Voice {
+      signal_mv: 309.1521,
+      decay_ms: 7118.869,
+      second_overtone: 0.6416,
+      third_overtone: 4.0,
+      hum_mv: 3.8945,
+      noise_mv: 0.9677,
+    },
   },
-  Slackening {
+  Jump {
     seed: 215_848,
     mains_hz: 50.0,
     range: (1959, 2049),
     pitches: (1981.4343, 1011.021),
-    levels: [15.6388, 4279.2456, 3.9473, 0.0, 0.116, 0.0263],
+    voice: Voice {
+      signal_mv: 15.6388,
+      decay_ms: 4279.2456,
+      second_overtone: 3.9473,
+      third_overtone: 0.0,
+      hum_mv: 0.116,
+      noise_mv: 0.0263,
+    },
   },
-  Slackening {
+  Jump {
     seed: 52_994,
     mains_hz: 60.0,
     range: (644, 663),
     pitches: (653.5223, 324.6648),
-    levels: [70.7185, 13_848.9955, 4.0, 0.6742, 2.7462, 0.4524],
+    voice: Voice {
+      signal_mv: 70.7185,
+      decay_ms: 13_848.9955,
+      second_overtone: 4.0,
+      third_overtone: 0.6742,
+      hum_mv: 2.7462,
+      noise_mv: 0.4524,
+    },
   },
-  Slackening {
+  Jump {
     seed: 280_944,
     mains_hz: 50.0,
     range: (758, 784),
     pitches: (777.8896, 256.0066),
-    levels: [359.1815, 57_913.9439, 0.0, 4.0, 5.2277, 1.1214],
+    voice: Voice {
+      signal_mv: 359.1815,
+      decay_ms: 57_913.9439,
+      second_overtone: 0.0,
+      third_overtone: 4.0,
+      hum_mv: 5.2277,
+      noise_mv: 1.1214,
+    },
   },
-  Slackening {
+  Jump {
     seed: 100_630,
     mains_hz: 50.0,
     range: (425, 1020),
     pitches: (773.832, 251.3648),
-    levels: [106.3754, 10_310.3941, 0.0, 4.0, 7.0095, 0.4184],
+    voice: Voice {
+      signal_mv: 106.3754,
+      decay_ms: 10_310.3941,
+      second_overtone: 0.0,
+      third_overtone: 4.0,
+      hum_mv: 7.0095,
+      noise_mv: 0.4184,
+    },
   },
 ]
 
 test "an overtone isn't accepted because earlier sweeps canceled the check" {
   wire = each(slackenings)
-  [signal_mv, decay_ms, second_overtone, third_overtone, hum_mv, noise_mv] = wire.levels
-  voice = Voice { signal_mv, decay_ms, second_overtone, third_overtone, hum_mv, noise_mv }
-  range = Band { low: wire.range.0 * 1000, high: wire.range.1 * 1000 }
-  var bench = Bench(range, wire.mains_hz, wire.seed)
-  expect bench.read(wire.pitches.0, voice).is_near(wire.pitches.0, 1.0)
-  expect bench.read(wire.pitches.1, voice).outcome is :rejected(_)
+  (taut, slack) = wire.readings()
+  expect taut.is_near(wire.pitches.0, 1.0)
+  expect slack.outcome is :rejected(_)
 }
 
-// A signal that README.md says has to be read, on a wire whose pitch moves past a narrow sweep.
-data Jump { seed: Int, mains_hz: F64 = 50.0, range: (Int, Int), pitches: (F64, F64), voice: Voice }
-
-fn Jump.is_read(self) -> Bool {
-  range = Band { low: @range.0 * 1000, high: @range.1 * 1000 }
-  var bench = Bench(range, @mains_hz, @seed)
-  _ = bench.read(@pitches.0, @voice)
-  bench.read(@pitches.1, @voice).is_near(@pitches.1, 1.0)
-}
-
+// The next five tests have signals that README.md says have to be read.
 const lingering = Voice {
   ..clean,
   signal_mv: 25.0,
@@ -303,24 +328,38 @@ test "a healthy gauge isn't read from the little that a canceled sweep leaves" {
   expect Jump { seed: 180_627, range: (400, 6000), pitches: (1209.9, 1247.6), voice }.is_read()
 }
 
-data Trial { first_hz: TrialHz, divisor: Divisor, drift: u8, levels: [u8; 5], seed: u16 }
+// A generated Voice, with a level from 0 to 255 for each field. Each test maps the levels to ranges
+// of its own.
+data Levels {
+  signal: u8 = 0,
+  decay: u8 = 0,
+  second_overtone: u8 = 0,
+  third_overtone: u8 = 0,
+  hum: u8 = 0,
+  noise: u8 = 0,
+}
+
+// A level as a number from 0 to 1.
+fn share(level: u8) -> F64 { F64(level) / 255.0 }
+
+data Trial { first_hz: TrialHz, divisor: Divisor, drift: u8, levels: Levels, seed: u16 }
 type TrialHz = Int where 450 <= it <= 1200
 type Divisor = Int where 1 <= it <= 3
 
 // The wire's pitch moves a little, or drops so that an overtone takes its place. Most of these
 // signals may be rejected. `Promise`, below, says which may not.
 test "whatever the signal, a pitch that's reported is the wire's own" (trial: Trial) {
-  levels = trial.levels.map(level => F64(level) / 255.0)
+  levels = trial.levels  // The signal is left at its default.
   voice = Voice {
-    decay_ms: 50.0 + 3000.0 * levels[0],
-    second_overtone: 4.0 * levels[1],
-    third_overtone: 4.0 * levels[2],
-    hum_mv: 30.0 * levels[3],
-    noise_mv: 2.0 * levels[4],
+    decay_ms: 50.0 + 3000.0 * share(levels.decay),
+    second_overtone: 4.0 * share(levels.second_overtone),
+    third_overtone: 4.0 * share(levels.third_overtone),
+    hum_mv: 30.0 * share(levels.hum),
+    noise_mv: 2.0 * share(levels.noise),
   }
 
   first_hz = F64(trial.first_hz)
-  second_hz = first_hz / F64(trial.divisor) * (0.96 + 0.08 * F64(trial.drift) / 255.0)
+  second_hz = first_hz / F64(trial.divisor) * (0.96 + 0.08 * share(trial.drift))
   var bench = Bench(seed: trial.seed)
   for hz in [first_hz, second_hz] {
     reading = bench.read(hz, voice)
@@ -333,7 +372,7 @@ data Setup { low: u8, width: u8, place: u8, is_60_hz: Bool, seed: u16 }
 
 // A level of 0 gives `from`, and 255 gives `to`. Each step multiplies by the same factor.
 fn scaled(level: u8, from: F64, to: F64) -> F64 {
-  (from * (to / from).pow(F64(level) / 255.0)).clamp(min(from, to), max(from, to))
+  (from * (to / from).pow(share(level))).clamp(min(from, to), max(from, to))
 }
 
 fn Setup.bench(self, widest_hz: Int) -> Bench {
@@ -356,16 +395,16 @@ test "in any range and at any level, a pitch that's reported is the wire's own" 
   setup: Setup,
   divisor: Divisor,
   drift: u8,
-  levels: [u8; 6],
+  levels: Levels,
 ) {
-  signal_mv = scaled(levels[0], 1000.0, 1.0)
+  signal_mv = scaled(levels.signal, 1000.0, 1.0)
   voice = Voice {
     signal_mv,
-    decay_ms: scaled(levels[1], 60_000.0, 20.0),
-    second_overtone: 4.0 * F64(levels[2]) / 255.0,
-    third_overtone: 4.0 * F64(levels[3]) / 255.0,
-    hum_mv: scaled(levels[4], 0.1, 100.0),
-    noise_mv: scaled(levels[5], 0.01, 5.0),
+    decay_ms: scaled(levels.decay, 60_000.0, 20.0),
+    second_overtone: 4.0 * share(levels.second_overtone),
+    third_overtone: 4.0 * share(levels.third_overtone),
+    hum_mv: scaled(levels.hum, 0.1, 100.0),
+    noise_mv: scaled(levels.noise, 0.01, 5.0),
   }
 
   var bench = setup.bench(5600)
@@ -383,15 +422,14 @@ test "in any range and at any level, a pitch that's reported is the wire's own" 
 test "however faint or short a note is, a pitch that's reported is within 1 Hz" (
   setup: Setup,
   earlier_place: u8,
-  levels: [u8; 5],
+  levels: Levels,
 ) {
-  shares = levels.map(level => F64(level) / 255.0)
   voice = Voice {
-    decay_ms: scaled(levels[0], 100.0, each(20.0, 500.0, 60_000.0)),
-    second_overtone: 0.05 * shares[1],
-    third_overtone: 0.1 * shares[2],
-    hum_mv: 2.0 * shares[3],
-    noise_mv: 0.02 * shares[4],
+    decay_ms: scaled(levels.decay, 100.0, each(20.0, 500.0, 60_000.0)),
+    second_overtone: 0.05 * share(levels.second_overtone),
+    third_overtone: 0.1 * share(levels.third_overtone),
+    hum_mv: 2.0 * share(levels.hum),
+    noise_mv: 0.02 * share(levels.noise),
   }
 
   var bench = setup.bench(5600)
@@ -425,16 +463,15 @@ table Promise | span_hz: Int | signal: F64 | decay_ms: F64 | overtone: F64 | hum
 
 // Each level goes from the poorest that's promised, at 0, to the best. A note that lasts over 3 s
 // isn't promised, since overtones that an earlier sweep woke can then outlast the reader.
-fn Promise.voice(self, levels: [u8; 6]) -> Voice {
-  left = levels.map(level => 1.0 - F64(level) / 255.0)
-  signal_mv = scaled(levels[0], @signal, 1000.0)
+fn Promise.voice(self, levels: Levels) -> Voice {
+  signal_mv = scaled(levels.signal, @signal, 1000.0)
   Voice {
     signal_mv,
-    decay_ms: scaled(levels[1], @decay_ms, 3000.0),
-    second_overtone: @overtone * left[2],
-    third_overtone: @overtone * left[3],
-    hum_mv: signal_mv * @hum * left[4],
-    noise_mv: @noise * left[5],
+    decay_ms: scaled(levels.decay, @decay_ms, 3000.0),
+    second_overtone: @overtone * (1.0 - share(levels.second_overtone)),
+    third_overtone: @overtone * (1.0 - share(levels.third_overtone)),
+    hum_mv: signal_mv * @hum * (1.0 - share(levels.hum)),
+    noise_mv: @noise * (1.0 - share(levels.noise)),
   }
 }
 
@@ -443,7 +480,7 @@ test "a signal that's good enough is always read, however its pitch moves" (
   setup: Setup,
   drift: u8,
   next_place: u8,
-  levels: [u8; 6],
+  levels: Levels,
 ) {
   var bench = setup.bench(promise.span_hz)
   (lowest, highest) = bench.inside()
@@ -460,7 +497,7 @@ test "the poorest signal that's promised is read at each end of its range" {
   var bench = setup.bench(promise.span_hz)
   (lowest, highest) = bench.inside()
   for hz in [lowest, lowest, highest, highest] {
-    expect bench.read(hz, promise.voice([0; 6])).is_near(hz, 1.0)
+    expect bench.read(hz, promise.voice(Levels {})).is_near(hz, 1.0)
   }
 }
 
