@@ -259,7 +259,7 @@ The proofs about `--check` start at each round's list of changes, its loads and 
 - **That a reported pitch is the wire's own,** and not an overtone or a note that hum has bent. Generated wires, in every range and from loud to faint, have to give their own pitch or no reading, and so do test/overtones.sh's 1,800 wires that slacken. It isn't always so, as "Overtones" shows.
 - **That refusing a note that sags keeps a pitch within 1 Hz.** Generated wires with little noise are tried at the faintest level at which they're read, and test/fading.sh tries 18,000 readings of short notes with up to the default hum and noise. It isn't always so, as "Fading notes" shows.
 - **That a good signal is read.** Generated wires that meet the table of signals have to be read to 1 Hz, and test/jumps.sh tries 32,000 readings in the table's hardest corner. Plucks can cancel by chance, so a failure is very rare and not impossible.
-- **That a change is the load that was applied.** test/run.sh checks 20,000 readings to 2 microstrain.
+- **That a change is the load that was applied.** test/changes.sh checks 20,000 readings to 2 microstrain.
 - **That `--check` prints the right verdicts beside the same readings,** which takes in rounding the calculated changes, handing each round's changes to the checks, the ratios and exit code 4. Generated load tests are compared with a model's verdicts on a plain run, and test/check.sh tries 8,000 checks.
 - **That `--late-baseline` prints those changes and that status, and alters nothing else.** Generated runs are compared with a model's rows on a run without it, and with a model's verdicts under `--check`. test/late.sh tries 12,000 readings of fading notes.
 - The quality figure, the reason that's given for a dead gauge, the simulation, the rest of reading the file, and passing the measurements on to the printed tables and the exit code.

@@ -3,34 +3,34 @@
 # loaded rounds and a recovery round. Every tenth gauge strains half as much again as calculated,
 # and every hundredth is left with 50 more microstrain by each cycle.
 set -eu
+. "$(dirname "$0")/helpers/steps.sh"
 
-awk '
+gauges=1000 rounds=9
+
+write_site '
+function is_recovery(r) { return r == 5 || r == 9 }
 function calculated(g) { return (g % 3 ? 1 : -1) * (50 + g % 70) }
-BEGIN {
-  printf "{\"gauges\": ["
-  for (g = 1; g <= 1000; g++)
-    printf "%s{\"name\": \"g%d\", \"gauge_factor\": 3.304, \"pitch_hz\": %.1f}\n",
-      (g > 1 ? "," : ""), g, 600 + g / 2
-  printf "], \"rounds\": [{\"name\": \"empty\"}"
-  for (cycle = 1; cycle <= 2; cycle++) {
-    for (r = 1; r <= 3; r++) {
-      printf ", {\"name\": \"on\", \"load\": {"
-      for (g = 1; g <= 1000; g++)
-        printf "%s\"g%d\": %d", (g > 1 ? "," : ""), g, calculated(g) * (g % 10 ? 1 : 1.5)
-      printf "}, \"calculated\": {"
-      for (g = 1; g <= 1000; g++) printf "%s\"g%d\": %d", (g > 1 ? "," : ""), g, calculated(g)
-      print "}}"
-    }
-    printf ", {\"name\": \"off\", \"recovery\": true, \"load\": {"
-    for (g = 100; g <= 1000; g += 100) printf "%s\"g%d\": %d", (g > 100 ? "," : ""), g, 50 * cycle
-    print "}}"
+
+function load(g, r) {
+  if (r == 1) return ""
+  if (is_recovery(r)) return g % 100 ? "" : (r == 5 ? 50 : 100)
+  return int(calculated(g) * (g % 10 ? 1 : 1.5))
+}
+
+function put_gauge(g) { put("gauge_factor", 3.304, 3); put("pitch_hz", 600 + g / 2, 1) }
+
+function put_round(r,  g) {
+  if (is_recovery(r)) {
+    put_true("recovery")
+  } else if (r > 1) {
+    open_bracket("calculated", "{")
+    for (g = 1; g <= gauges; g++) put("g" g, calculated(g))
+    close_bracket("}")
   }
-  print "]}"
-}' > site.json
+}'
 
-code=0
-"$PROGRAM" site.json --check > report || code=$?
+expect_exit 4 --check
 
-expected="exit 4, Checks: 7380 passed, 620 failed, 0 unchecked"
-actual="exit $code, $(tail -n 1 report)"
+expected="Checks: 7380 passed, 620 failed, 0 unchecked"
+actual=$(tail -n 1 report)
 [ "$actual" = "$expected" ] || { echo "expected $expected, but got $actual"; exit 1; }

@@ -3,43 +3,32 @@
 # to the default hum and noise. Each is read by a full sweep, by a narrow one, and after a jump.
 # Every pitch that's printed has to be within 1 Hz, and the loud, longer notes all have to be read.
 set -eu
+. "$(dirname "$0")/helpers/steps.sh"
 
-# The site and the check both use these, for gauge g in round r.
+gauges=6000 rounds=3
 wire='
-function pitch(g, r) { return sqrt((460 + g / 10) ^ 2 + (r == 3 ? 250000 : 0)) }
+function load(g, r) { return r == 3 ? 250 : "" }
+function pitch(g, r) { return sqrt((460 + g / 10) ^ 2 + 1000 * load(g, r)) }
 function signal(g) { return 1000 ^ (g * 37 % 101 / 100) }
 function decay(g) { return 25 * 20 ^ (g * 23 % 61 / 60) }'
 
-awk "$wire"'
-BEGIN {
-  printf "{\"gauges\": ["
-  for (g = 1; g <= 6000; g++) {
-    printf "%s{\"name\": \"g%d\", \"gauge_factor\": 1, ", (g > 1 ? "," : ""), g
-    printf "\"pitch_hz\": %.1f, \"signal\": {\"signal_mv\": %.3f, ", pitch(g, 1), signal(g)
-    printf "\"decay_ms\": %.3f, \"hum_mv\": %.2f, ", decay(g), (g % 3) ^ 3 / 4
-    printf "\"noise_mv\": %.2f}}\n", g % 5 / 20
-  }
-  printf "], \"rounds\": [{\"name\": \"r\"}, {\"name\": \"r\"}, {\"name\": \"r\", \"load\": {"
-  for (g = 1; g <= 6000; g++) printf "%s\"g%d\": 250", (g > 1 ? "," : ""), g
-  print "}}]}"
-}' > fading.json
-
-status=0
-"$PROGRAM" fading.json > fading.txt || status=$?
-
-awk "$wire"'
-/^Round/ { round++ }
-/^g[0-9]/ {
-  rows++
-  g = substr($1, 2)
-  error = $2 - pitch(g, round)
-  is_wrong = $2 == "-" ? (signal(g) >= 200 && decay(g) >= 200) : (error > 1 || error < -1)
-  if (is_wrong) { print "round " round ": " $0; failed = 1 }
+write_site "$wire"'
+function put_gauge(g) {
+  put("gauge_factor", 1)
+  put("pitch_hz", pitch(g, 1), 1)
+  open_bracket("signal", "{")
+  put("signal_mv", signal(g), 3)
+  put("decay_ms", decay(g), 3)
+  put("hum_mv", (g % 3) ^ 3 / 4, 2)
+  put("noise_mv", g % 5 / 20, 2)
+  close_bracket("}")
 }
-END {
-  if (rows != 18000) { print "expected 18000 rows, but got " rows; failed = 1 }
-  exit failed
-}' fading.txt
+function put_round(r) {}'
 
-# The faintest gauges are dead.
-test "$status" = 1
+expect_exit 1  # The faintest gauges are dead.
+
+check_rows "$wire"'
+function is_right(g, r) {
+  if (row["pitch"] == "-") return signal(g) < 200 || decay(g) < 200
+  return is_near(row["pitch"], pitch(g, r), 1)
+}'
