@@ -19,15 +19,12 @@ None.
 ## Other rules
 - Nothing is saved between runs, so each run takes its own baselines.
 - Rounds are taken to be far enough apart that every wire starts at rest.
-- A narrow sweep covers 3% to each side of the last good pitch, and accepts only a pitch in that band.
 - Every sweep also passes through a half and a third of its band, to wake the fundamental of a slack wire.
 - The reader times up to five gates of 100 ms after a pluck, while an overtone or uneven periods may still clear up.
 - An overtone check plucks harder than the sweeps did. A full sweep whose note is refused for fading has failed, and gets no such check.
 - If the full sweep after a failed narrow one fails or gives a quality below 80%, it's repeated, since two plucks can cancel. While the periods stay inconsistent, there are up to five full sweeps, which take about 4 s. A sweep that seems to hear an overtone doesn't end that.
 - When several full sweeps fail, the gauge shows the reason that says most. Silence, hum and a note that dies away say least, and the first of them stands. A note that's refused for fading says more. Any other reason says more still, and the latest stands, except that "ringing on an overtone" never replaces "inconsistent periods".
 - A note above the band that was swept is called an overtone only at the limit of 1%, and is otherwise "pitch above range".
-- "Dead" means that there was no trustworthy pitch in this round, and the reason follows it. The gauge is tried again in the next round, starting around its last good pitch.
-- A gauge whose thermistor is broken shows its pitch, and no strain.
 - A calculated change has to be in range before it's rounded, so 1,000,000.04 is refused. It's rounded as written if it has up to 15 significant digits, and otherwise from the nearest 64-bit float.
 - A calculated change of 0 counts as one, so it's refused in round 1 and in a recovery round. An empty `calculated` is allowed in any round, and gives nothing to check.
 - The bounds that the limits give aren't rounded, so a change of 54.3 is above a bound of 54.25.

@@ -1,6 +1,11 @@
 # vwire
 
-Reads the vibrating wire strain gauges of a simulated bridge. For each gauge it sweeps a coil to pluck the wire, times the zero crossings of the fading note, and prints the temperature-corrected strain and its change from the unloaded baseline. After a gauge's first good reading, it sweeps only around the last pitch. With `--check`, it also says whether the bridge strained as calculated, and recovered afterwards.
+vwire lets a bridge engineer check a load calculation against the vibrating wire strain gauges of a simulated bridge. Each gauge holds a taut wire, whose pitch rises as the concrete stretches. The program sweeps a magnetic coil to pluck the wire, times the zero crossings of its fading note, and turns the pitch into a strain that's corrected for temperature.
+
+## Reading a bridge
+You describe the gauges in a JSON file, along with the *rounds* in which they're all read, and each round's load and temperature. The bridge is empty in the first round, and a gauge's strain in that round is its *baseline*.
+
+These commands build the program, and read a footbridge when it's empty and then under a crowd.
 
     stet build -o tmp/vwire
     tmp/vwire examples/footbridge.json
@@ -17,69 +22,55 @@ deck     902.568     19.5     2690.4      -60.0      97%  narrow       ok
 soffit   845.344     19.5     2360.0     +209.9      93%  narrow+full  ok
 ```
 
-The time of a round is the simulated board's. Quality is 100% for perfectly even cycles, and 0% for the most uneven that are accepted. A typical reading is within 0.1 Hz, and "Fading notes" below gives the worst that were seen, which aren't bounds.
+The **change** is the strain less the baseline, in microstrain (µε), and it's the number to compare with your calculation. Here the crowd compressed the deck by 60.0 and stretched the soffit by 209.9.
 
-examples/viaduct.json has hum, overtones and broken gauges. `--seed N` gives other noise and timing. The exit code is 0 if every gauge gave a change in every round, 1 if any didn't, 2 for a bad file or command line, and 3 if output was lost. With `--check` it's 4 if any check failed, unless output was lost.
+The **quality** is 100% for a perfectly even note, and 0% for the most uneven that's accepted. The time in each heading is the simulated board's. A typical reading is within 0.1 Hz, and "Fading notes" below gives the worst that were seen, which aren't bounds. A file gives the same report each time, and `--seed N` gives other noise and timing.
 
-## The file
-It's JSON, with `gauges`, `rounds`, optional `limits` (see "Checking a load test") and an optional `mains_hz` of 50 (the default) or 60, written as a whole number. The first round is the baseline, and can't have a load.
+### Sweeps
+The **sweep** column says how the wire was plucked.
 
-A number with more decimals than its field allows is refused, and not rounded, though zeros at its end don't count. A *whole number* is written with no point and no exponent, so 450.0 is refused. The other numbers can have any decimals.
+| Sweep | Meaning |
+|-|-|
+| full | The gauge had given no pitch before, so the coil swept its whole range. |
+| narrow | The coil swept 3% to each side of the gauge's last good pitch, which is quicker, and a pitch was found in that band. |
+| narrow+full | The narrow sweep found no pitch in its band, so the coil then swept the whole range. This is normal after a large change. |
 
-| A gauge's field | Default | Meaning |
-|-|-|-|
-| `name` | required | Different for each gauge |
-| `gauge_factor` | required | Microstrain per digit, above 0 and up to 10, with at most 4 decimals. A pitch of f Hz is f²/1000 digits |
-| `thermal_factor` | 2.2 | Microstrain per °C, within ±100, with at most 2 decimals: the wire's expansion less the concrete's |
-| `low_hz`, `high_hz` | 450, 1200 | The range of a full sweep, as whole numbers from 400 to 6000, with `low_hz` the lower |
-| `pitch_hz` | required | The simulated wire's pitch, unloaded at 20 °C, up to 20,000 |
-| `signal` | | An object with any of the following, for the simulation |
-| &emsp;`signal_mv`, `hum_mv`, `noise_mv` | 30, 2, 0.2 | Levels, up to 1000 |
-| &emsp;`decay_ms` | 500 | The time for the note to fade by a factor of e, from 1 to 60,000 |
-| &emsp;`second_overtone`, `third_overtone` | 0.05, 0.1 | The strength of the modes at 2 and 3 times the pitch, up to 4 times the fundamental's |
+### Statuses
+The **status** column says whether the row has a change, and if not, why. A missing number is printed as "-".
 
-| A round's field | Default | Meaning |
-|-|-|-|
-| `name` | required | Its heading |
-| `celsius` | 20 | The temperature of every gauge, from -40 to 85, with at most 2 decimals |
-| `load` | none | The microstrain at each named gauge, within ±1,000,000. Stretching is positive |
-| `broken_wires`, `broken_thermistors` | none | Lists of gauges that have that fault in this round |
-| `calculated` | none | The expected change of each named gauge, in microstrain within ±1,000,000. It's rounded to a tenth |
-| `recovery` | false | Whether the test load is off. Any `load` in such a round simulates the strain that remains |
+| Status | Meaning |
+|-|-|
+| ok | The gauge gave a strain and a change. |
+| late baseline | The gauge missed round 1, and `--late-baseline` took this strain as its baseline. See "A late baseline". |
+| no baseline | The gauge gave a strain, but has no baseline to measure a change from. |
+| no temperature | The gauge gave a pitch, but its thermistor is broken, so there's no strain. |
+| dead | The gauge gave no trustworthy pitch in this round, even after a full sweep. It's tried again in the next round, starting around its last good pitch if it has one. |
 
-Strain is `gauge_factor × f²/1000 + thermal_factor × (°C − 20)`. That includes the wire's own tension, so it's the change that you compare with a load calculation.
+A dead gauge shows one of eight reasons. examples/dead-gauges.json gives each of them, and examples/viaduct.json is a larger bridge with hum, overtones and broken gauges.
 
-## A late baseline
-    tmp/vwire examples/loose-lead.json --late-baseline
+| Reason | Meaning |
+|-|-|
+| no signal | There were few crossings or none, as from a cut wire on a quiet cable. |
+| only mains hum | All that was heard was the 50 or 60 Hz of the mains, as from a cut wire on a humming cable. |
+| pitch below range | The note was lower than the gauge's `low_hz`. |
+| pitch above range | The note was higher than the gauge's `high_hz`. |
+| ringing on an overtone | The note seemed to be two or three times the wire's pitch. Either its periods had an overtone's pattern, or a different note was heard after plucking below it. |
+| inconsistent periods | The crossings were too uneven to count, as when hum or noise drowns the note. |
+| too many crossings | Crossings came faster than they could be collected, as with very loud noise. |
+| note too short | The note died away while it was timed, or faded enough to read low. |
 
-A gauge that gives no strain in round 1 normally shows "no baseline" for the rest of the run. With `--late-baseline`, it takes its baseline from its next reading that gives a strain, **in a round that puts no load on it.**
-
-```
-Round 1, baseline: morning (877 ms)
-gauge   pitch Hz  temp °C  strain µε  change µε  quality  sweep  status
-deck     907.924     12.0     2706.0        0.0      93%  full   ok
-soffit   813.262        -          -          -      92%  full   no temperature
-
-Round 2: lead refitted (310 ms)
-gauge   pitch Hz  temp °C  strain µε  change µε  quality  sweep   status
-deck     907.567     13.0     2706.0        0.0      97%  narrow  ok
-soffit   812.871     13.0     2167.7        0.0      97%  narrow  late baseline
-
-Round 3: crowd (311 ms)
-gauge   pitch Hz  temp °C  strain µε  change µε  quality  sweep   status
-deck     895.094     19.5     2646.0      -60.0      96%  narrow  ok
-soffit   830.482     19.5     2277.7     +110.0      95%  narrow  ok
-```
-
-- In that round its change is 0.0, and its status is "late baseline". From then on its change is its strain less that baseline, which nothing replaces. Each gauge goes its own way.
-- Until then its rows are as without the option. A pitch with no temperature gives no strain, so it isn't enough.
-- A baseline under load would hide that load in every later change. So the gauge waits while the round's `load` gives it anything but 0, however little, and even in a recovery round. A load on other gauges doesn't hold it up. To give gauges a second chance before the test begins, start with two or more empty rounds.
-- Earlier rounds aren't filled in, so the exit code is still 1, unless a check failed or output was lost.
-- `--check` leaves that 0.0 "unchecked", since it would be 0.0 whatever was read. It judges the gauge's recovery from just after its baseline, if nothing had loaded it before. See "Recovery".
-
-The option alters no pitch, temperature or strain, and no row of a gauge that gave a strain in round 1.
+### Exit codes
+| Code | Meaning |
+|-|-|
+| 0 | Every gauge gave a change in every round, and no check failed. |
+| 1 | A change was missing, and no check failed. |
+| 2 | The file or the command line was refused. |
+| 3 | Output was lost, whatever the readings and checks were. |
+| 4 | With `--check`, a check failed. |
 
 ## Checking a load test
+With `--check`, the program also says whether the bridge strained as you calculated, and whether it recovered afterwards.
+
     tmp/vwire examples/load-test.json --check
 
 That file puts two trucks on a bridge, then four, and takes them off again.
@@ -138,6 +129,53 @@ soffit        +11.1   +188.2     6%  recovered
 Checks: 5 passed, 0 failed, 0 unchecked
 ```
 
+"How a load test is judged" below gives the rules behind each verdict.
+
+## What you can rely on
+Some rules are *proved*, which means that the compiler has checked them for every input. The rest are *tested*, on examples and on generated bridges. This is the short account, and the last three sections give the details and what the proofs assume.
+
+**These are proved.**
+- The reader counts no crossing until it has selected the gauge, stopped the coil, waited 8 ms and thrown away the earlier ones.
+- Crossings are timed exactly however often the timer wraps, provided that the board answers promptly. Uneven periods, and mains hum by itself, never give a pitch.
+- No gauge is called dead until its whole range has been swept in that round.
+- A strain follows the formula under "The file". A change is that strain less the same gauge's baseline, which nothing replaces, and which is never taken in a round whose `load` loads that gauge.
+- Each verdict follows the rules below from the measurements that it's given. No check passes on a missing change, or by comparing a baseline with itself.
+
+**These are only tested.**
+- A reported pitch is the wire's own, to within 1 Hz. That's known to fail now and then for poor signals, as "Overtones" and "Fading notes" show.
+- A wire with a good signal is always read, and its change is the load that was applied.
+- The simulation, the temperature, the quality and the reason for a dead gauge are right.
+- The printed tables and the exit code show the measurements and verdicts that were worked out.
+
+## The file
+The file is a JSON object with `gauges`, `rounds`, optional `limits` (see "How a load test is judged") and an optional `mains_hz` of 50 (the default) or 60, written as a whole number. The first round is the baseline, and can't have a load.
+
+A number with more decimals than its field allows is refused, and not rounded, though zeros at its end don't count. A *whole number* is written with no point and no exponent, so 450.0 is refused. The other numbers can have any decimals.
+
+| A gauge's field | Default | Meaning |
+|-|-|-|
+| `name` | required | Different for each gauge |
+| `gauge_factor` | required | Microstrain per digit, above 0 and up to 10, with at most 4 decimals. A pitch of f Hz is f²/1000 digits |
+| `thermal_factor` | 2.2 | Microstrain per °C, within ±100, with at most 2 decimals: the wire's expansion less the concrete's |
+| `low_hz`, `high_hz` | 450, 1200 | The range of a full sweep, as whole numbers from 400 to 6000, with `low_hz` the lower |
+| `pitch_hz` | required | The simulated wire's pitch, unloaded at 20 °C, up to 20,000 |
+| `signal` | | An object with any of the following, for the simulation |
+| &emsp;`signal_mv`, `hum_mv`, `noise_mv` | 30, 2, 0.2 | Levels, up to 1000 |
+| &emsp;`decay_ms` | 500 | The time for the note to fade by a factor of e, from 1 to 60,000 |
+| &emsp;`second_overtone`, `third_overtone` | 0.05, 0.1 | The strength of the modes at 2 and 3 times the pitch, up to 4 times the fundamental's |
+
+| A round's field | Default | Meaning |
+|-|-|-|
+| `name` | required | Its heading |
+| `celsius` | 20 | The temperature of every gauge, from -40 to 85, with at most 2 decimals |
+| `load` | none | The microstrain at each named gauge, within ±1,000,000. Stretching is positive |
+| `broken_wires`, `broken_thermistors` | none | Lists of gauges that have that fault in this round |
+| `calculated` | none | The expected change of each named gauge, in microstrain within ±1,000,000. It's rounded to a tenth |
+| `recovery` | false | Whether the test load is off. Any `load` in such a round simulates the strain that remains |
+
+Strain is `gauge_factor × f²/1000 + thermal_factor × (°C − 20)`. That includes the wire's own tension, so it's the change that you compare with a load calculation.
+
+## How a load test is judged
 Only "agrees" and "recovered" pass. "unchecked" neither passes nor fails, and its row has "-" for every number but the calculated. The missing change behind it, or behind a late baseline, still gives exit code 1, if nothing failed.
 
 The ratio is the second column over the third, as a whole percentage, or "-" if the third is zero. Verdicts use the strains as printed and never the rounded ratio, so two rows with the same ratio can differ. Ratios and calculated changes are rounded with halves away from zero.
@@ -148,6 +186,8 @@ The ratio is the second column over the third, as a whole percentage, or "-" if 
 | `high_percent` | 110 | The greatest. A whole number from 100 to 1000 |
 | `residual_percent` | 20 | The greatest residual, as a percentage of the peak. A whole number from 0 to 100 |
 | `margin` | 2 | The microstrain allowed for reading error, from 0 to 100, with at most 1 decimal |
+
+**A gauge with a high pitch and a large factor needs a wider `margin`,** even if its signal is good. At 5900 Hz and a `gauge_factor` of 3.304, an error of 0.1 Hz is 3.9 microstrain. The default margin failed 23 of 4,000 such gauges that were never loaded, and a margin of 5 failed none. To set that for the whole file, add `"limits": {"margin": 5}`.
 
 **A poor signal's baseline can be out by more than the margin, and so turn a verdict** either way. Its error is in every later change, and "Fading notes" shows one of over 22 microstrain. A row's quality is that of its own reading, and says nothing of its baseline. No reading is flagged for its quality.
 
@@ -179,6 +219,36 @@ These give exit code 2 before any reading:
 - `--check` on a file with no calculated change and no recovery round.
 
 Without `--check`, the fields `calculated`, `recovery` and `limits` are still validated, and otherwise ignored.
+
+## A late baseline
+A gauge that gives no strain in round 1 normally shows "no baseline" for the rest of the run. With `--late-baseline`, it takes its baseline from its next reading that gives a strain, **in a round that puts no load on it.**
+
+    tmp/vwire examples/loose-lead.json --late-baseline
+
+```
+Round 1, baseline: morning (877 ms)
+gauge   pitch Hz  temp °C  strain µε  change µε  quality  sweep  status
+deck     907.924     12.0     2706.0        0.0      93%  full   ok
+soffit   813.262        -          -          -      92%  full   no temperature
+
+Round 2: lead refitted (310 ms)
+gauge   pitch Hz  temp °C  strain µε  change µε  quality  sweep   status
+deck     907.567     13.0     2706.0        0.0      97%  narrow  ok
+soffit   812.871     13.0     2167.7        0.0      97%  narrow  late baseline
+
+Round 3: crowd (311 ms)
+gauge   pitch Hz  temp °C  strain µε  change µε  quality  sweep   status
+deck     895.094     19.5     2646.0      -60.0      96%  narrow  ok
+soffit   830.482     19.5     2277.7     +110.0      95%  narrow  ok
+```
+
+- In that round its change is 0.0, and its status is "late baseline". From then on its change is its strain less that baseline, which nothing replaces. Each gauge goes its own way.
+- Until then its rows are as without the option. A pitch with no temperature gives no strain, so it isn't enough.
+- A baseline under load would hide that load in every later change. So the gauge waits while the round's `load` gives it anything but 0, however little, and even in a recovery round. A load on other gauges doesn't hold it up. To give gauges a second chance before the test begins, start with two or more empty rounds.
+- Earlier rounds aren't filled in, so the exit code is still 1, unless a check failed or output was lost.
+- `--check` leaves that 0.0 "unchecked", since it would be 0.0 whatever was read. It judges the gauge's recovery from just after its baseline, if nothing had loaded it before. See "Recovery".
+
+The option alters no pitch, temperature or strain, and no row of a gauge that gave a strain in round 1.
 
 ## Which signals have to be read
 A poor signal may be rejected, but one that's at least this good has to be read, to within 1 Hz. That's so in the first round and after any move of its pitch, provided that the pitch is at least 1 Hz inside the gauge's range. A wider range is swept faster, and so plucks more weakly.
@@ -228,7 +298,9 @@ The microstrain are those of one reading, at a gauge factor of 3.304. A hertz is
 ## How it's built
 src/reader.stet is the driver. It sees only the port in src/board.stet: a multiplexer, a coil, a 16-bit timer at 4 MHz, a queue of 32 captured edges and a thermistor. src/simulation/ implements that port, by driving a model of each wire sample by sample. src/gate.stet pairs the edges of 100 ms into pulses, and src/note.stet turns those into a pitch, or rejects them.
 
-For `--check`, src/verdict.stet has the rules, src/cycle.stet follows each gauge's cycles, and src/load_test.stet applies both to each round.
+src/gauge.stet turns a reading into a strain and a change, src/survey.stet runs the rounds, and src/report.stet lays them out. For `--check`, src/verdict.stet has the rules, src/cycle.stet follows each gauge's cycles, and src/load_test.stet applies both to each round.
+
+Each module's tests are beside it. src/main.tests and src/end_to_end/ run the whole command, and the scripts in test/ run the built program on large sites. `stet prove --thorough` checks the proofs, and `stet test --thorough --scripts` runs all of the tests.
 
 ## What's proved
 The proofs about the reader start at the board's port and end at each round's list of measurements. They hold whatever the board answers, unless they say otherwise. That the simulated board bears each round's own load, and so that a baseline is really read unloaded, is only tested.
@@ -245,12 +317,12 @@ A *gate* is 100 ms of listening. An *edge* is a zero crossing, and a *pulse* is 
 - **Overtones.** A pitch that a full sweep finds is checked by plucking at a half and a third of it, and listening again. It's kept only if the reader then hears the same note to within 1%, silence, only hum, or a note that dies before the gate ends. A different note rules it out, even one that sags, and is never reported in its place. A narrow sweep has no such check. It's only tested that the reader tells those sounds apart, that either kind of sweep exposes an overtone, and that a pattern over its limit is refused.
 - **The strain.** It's the formula above, to the nearest tenth, of that measurement's own pitch and temperature and that gauge's factors. There's a strain exactly when there's both a pitch and a temperature. A higher pitch never gives less strain, and a pitch that moved by just what the thermal factor gives for a change of temperature gives the same strain. Turning the thermistor's reading into degrees is only tested.
 - **The change.** It's the strain less the same gauge's baseline, which is its strain in the first round if it gave one. Once a gauge has a baseline, later rounds never alter it, and a file whose first round has a load is never accepted.
-- **Late baselines.** Without `--late-baseline`, a gauge that gave no strain in the first round never gets a baseline. With it, the gauge takes the first strain that it gives in a round whose `load` has nothing for it but 0, and never one under load. Just that measurement is marked as a late baseline.
+- **Late baselines.** Without `--late-baseline`, a gauge that gave no strain in the first round never gets a baseline. With it, the gauge takes the first strain that it gives in a round whose `load` has nothing for it but 0, and never one under load. Just the measurement that became a baseline is marked as one, in whichever round. Its status is "late baseline" unless the report is told that it's round 1.
 
-The proofs about `--check` start at each round's list of changes, its loads and its rounded calculated changes, and end at the verdicts and their count.
+The proofs about `--check` start at each round's list of measurements, its loads and its rounded calculated changes, and end at the verdicts and their count.
 
-- **Verdicts.** Each gauge gets just the verdict that the rules above give, from its own changes and the file's limits. That includes finding the latest cycle, where it begins after a late baseline, its peak and the residual. The checks take a gauge's first change for its baseline. Whatever the limits, a change that equals the calculated agrees, and one that goes the wrong way by more than the margin doesn't.
-- **Missing readings.** No check passes unless the gauge gave a change in that round. A recovery also needs one just before the cycle, and in every round of it. A gauge that's checked in the round of its first change, which is its baseline, is always "unchecked".
+- **Verdicts.** Each gauge gets just the verdict that the rules above give, from its own changes and the file's limits. That includes finding the latest cycle, where it begins after a late baseline, its peak and the residual. Whatever the limits, a change that equals the calculated agrees, and one that goes the wrong way by more than the margin doesn't.
+- **Missing readings.** No check passes unless the gauge gave a change in that round. A recovery also needs one just before the cycle, and in every round of it. A check of a measurement that's marked as a baseline is always "unchecked".
 - **The count.** Each of a round's verdicts is counted once, and only "agrees" and "recovered" as passed.
 - **Checking leaves the readings alone.** The code that checks can't use the board or edit a change, and the simulated gauges are the same whatever `calculated`, `recovery` and `limits` say.
 - **Misplaced fields.** A file is never accepted with a recovery round first or second, or with a calculated change in round 1 or a recovery round.
@@ -260,7 +332,7 @@ The proofs about `--check` start at each round's list of changes, its loads and 
 - **That refusing a note that sags keeps a pitch within 1 Hz.** Generated wires with little noise are tried at the faintest level at which they're read, and test/fading.sh tries 18,000 readings of short notes with up to the default hum and noise. It isn't always so, as "Fading notes" shows.
 - **That a good signal is read.** Generated wires that meet the table of signals have to be read to 1 Hz, and test/jumps.sh tries 32,000 readings in the table's hardest corner. Plucks can cancel by chance, so a failure is very rare and not impossible.
 - **That a change is the load that was applied.** test/changes.sh checks 20,000 readings to 2 microstrain.
-- **That `--check` prints the right verdicts beside the same readings,** which takes in rounding the calculated changes, handing each round's changes to the checks, the ratios and exit code 4. Generated load tests are compared with a model's verdicts on a plain run, and test/check.sh tries 8,000 checks.
+- **That `--check` prints the right verdicts beside the same readings,** which takes in rounding the calculated changes, handing each round's measurements to the checks, the ratios and exit code 4. Generated load tests are compared with a model's verdicts on a plain run, and test/check.sh tries 8,000 checks.
 - **That `--late-baseline` prints those changes and that status, and alters nothing else.** Generated runs are compared with a model's rows on a run without it, and with a model's verdicts under `--check`. test/late.sh tries 12,000 readings of fading notes.
 - The quality figure, the reason that's given for a dead gauge, the simulation, the rest of reading the file, and passing the measurements on to the printed tables and the exit code.
 
