@@ -95,6 +95,13 @@ pub fn run<E>(site: Site, seed: Int, allows_late_baseline: Bool, handle: fn(Roun
       and all_follow(gauges, initial)
   } except [handle]
 
+  // The rounds are simulated in the file's order, so the first is the one that can't have a load.
+  claim before measure_all(_, _) {
+    measure_all.calls.size < site.rounds.size
+      and last Site.sensors(_, round) returned _
+      and identical(round, site.rounds[measure_all.calls.size])
+  } except [handle]
+
   // Without the option, each gauge's baseline is always that of the first round.
   claim before measure_all(gauges, _) {
     allows_late_baseline or have_first_baselines(gauges)
