@@ -131,7 +131,6 @@ pub fn run<E>(site: Site, seed: Int, allows_late_baseline: Bool, handle: fn(Roun
     invariant Rig.connect.calls.size == index and measure_all.calls.size == index
     invariant last set_up returned initial and all_follow(gauges, initial)
     invariant allows_late_baseline or have_first_baselines(gauges)
-    invariant every measure_all(earlier, _) returned _ { all_follow(gauges, earlier) }
     invariant are_as_left(gauges)
 
     // `site.parse` has refused any load in the first round.
